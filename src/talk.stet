@@ -1,0 +1,102 @@
+// Handles one connection: first as a visitor, and then as a member of a town.
+import net
+import tasks
+import server/listener
+import ./command
+import ./hall { Member }
+
+const max_line_size = 400
+const member_idle_timeout = 2h  // Long enough to wait for friends, or to sit out a whole game.
+
+pub const options: listener.Options = listener.Options {
+  idle_timeout: 10m,
+  shutdown_timeout: 4s,
+  limits: tasks.Limits { cpu: :per_slice(10s), memory: 4 << 20 },
+  files_per_connection: 0,
+  memory_per_connection: 64 << 10,
+}
+
+const welcome = "Dancing Manhole Covers. Type: join NAME [TOWN]\n"
+
+pub fn handle_connection(edit connection: listener.Connection) {
+  connection.send(welcome)
+  if admit(edit connection) is some(member) { serve_member(edit connection, member) }
+}
+
+// Talks to a visitor until they have joined a town. Returns none if they quit first.
+fn admit(edit connection: listener.Connection) -> Member? {
+  loop {
+    connection.mark_idle()
+    line = connection.read_line(max_line_size).utf8_lossy()
+    if line.is_blank() { continue }
+
+    typed = command.parse(line) catch mistake {
+      connection.send("{mistake.advice()}\n")
+      continue
+    }
+
+    match typed {
+      :join(name, town) => return hall.join(name, town) catch refusal {
+        connection.send("{refusal.advice}\n")
+        continue
+      }
+      :quit => {
+        connection.send("Goodbye.\n")
+        return none
+      }
+    }
+  }
+}
+
+// Replies go through the outbox too, so that they stay in order with the town's news.
+fn serve_member(edit connection: listener.Connection, member: Member) {
+  connection.idle_timeout = member_idle_timeout
+  loop {
+    outbox = member.take_outbox()
+    connection.send(outbox.text)
+    if outbox.is_last { return }
+
+    connection.mark_idle()
+    line = read_line_or_news(edit connection, member) else continue
+    if line.is_blank() { continue }
+
+    typed = command.parse(line) catch mistake {
+      member.tell("{mistake.advice()}\n")
+      continue
+    }
+
+    match typed {
+      :join(_, _) => member.tell("You have already joined.\n")
+      :quit => return connection.send("{member.take_outbox().text}Goodbye.\n")
+    }
+  }
+}
+
+// Returns none if there's output to send first. A line that's too long doesn't cost a member their
+// place.
+fn read_line_or_news(edit connection: listener.Connection, member: Member) -> Text? {
+  line = connection.read_line_or(
+    max_line_size,
+    member.news(),
+    () => member.has_output(),
+  ) catch :too_long {
+    connection.skip_line()
+    member.tell("That line is too long.\n")
+    return none
+  }
+
+  (try line).utf8_lossy()
+}
+
+// The listener calls this whenever a connection ends, unless handle_connection returned normally.
+pub fn send_goodbye(socket: net.Conn, reason: listener.EndReason) {
+  goodbye = match reason {
+    :full => "The server is full.\n"
+    :draining => "The server is shutting down.\n"
+    :idle => "You were quiet for too long.\n"
+    :too_long => "That line is too long.\n"
+    :stopped(_) | :closed | :aborted => return
+  }
+
+  _ = Net.write(socket, goodbye)
+}
