@@ -6,7 +6,7 @@
 //    the lightest first. There it tries that hill's other main, and so on until nothing moves.
 // 4. A cover holds as many units as it weighs. With more than that it lifts, and the rest floods
 //    its street.
-import ./drains { Branch, Drains, Rain, Seat, TownSize, above, below }
+import ./drains { Branch, Drains, Rain, Seat, TownSize, above, below, max_districts, min_districts }
 
 // The water that couldn't get away from one manhole.
 pub data Manhole { in_pipes: Int, on_street: Int }
@@ -22,20 +22,99 @@ pub fn Outcome.flooded(self) -> Int { @hill.on_street + @quay.on_street }
 
 // Returns an outcome for each district.
 pub fn run_storm(town: [Drains], rain: [Rain]) -> List<Outcome> {
-  require 3 <= town.size <= 5 and rain.size == town.size
+  require min_districts <= town.size <= max_districts and rain.size == town.size
+  claim terminates
+  claim result.size == town.size
+  claim accounts_for(result, rain)
+  claim every seat in 0..town.size { is_balanced(result, rain, seat) }
+  claim every seat in 0..town.size { is_within_capacity(result[seat], town[seat]) }
+  claim every seat in 0..town.size {
+    obeys_weight(result[seat].hill, town[seat].hill_cover)
+      and obeys_weight(result[seat].quay, town[seat].quay_cover)
+  }
+
+  claim every seat in 0..town.size { backs_up_behind_full_pipes(result, town, seat) }
+  claim every seat in 0..town.size { spares_heavier_cover(result, town, seat) }
 
   var storm = Storm { town, rain, flows: List.filled(town.size, Flow {}) }
 
-  // Every hill runs before any quay does, so it makes no difference which district goes first.
   while not storm.is_settled() {
-    for hill in 0..town.size { storm.run_down(hill) }
-    for quay in 0..town.size {
-      storm.run_out(quay)
-      storm.back_up(quay)
-    }
+    invariant storm.town == town and storm.rain == rain
+
+    decreases moves_left(storm.flows)
+
+    storm.run_round()
   }
 
-  List.filled_by(town.size, seat => storm.outcome(seat))
+  outcomes = storm.outcomes()
+  proof balances_add_up(outcomes, rain)
+  outcomes
+}
+
+// All the rain is in the pipes, on the streets or in the river.
+spec fn accounts_for(outcomes: [Outcome], rain: [Rain]) -> Bool {
+  rain.sum(fell => fell.hill + fell.quay)
+    == outcomes.sum(it => it.hill.in_pipes + it.quay.in_pipes)
+      + outcomes.sum(it => it.hill.on_street + it.quay.on_street)
+      + outcomes.sum(it => it.outfall)
+}
+
+spec fn standing(manhole: Manhole) -> Int { manhole.in_pipes + manhole.on_street }
+
+// Water moves only by the pipes: what reached each manhole either left by one or is still there.
+spec fn is_balanced(outcomes: [Outcome], rain: [Rain], seat: Seat) -> Bool {
+  here = outcomes[seat]
+  inflow = outcomes[above(seat, 0, outcomes.size)].mains[0]
+    + outcomes[above(seat, 1, outcomes.size)].mains[1]
+  rain[seat].hill == here.mains[0] + here.mains[1] + standing(here.hill)
+    and rain[seat].quay + inflow == here.outfall + standing(here.quay)
+}
+
+// Each main leaves one hill and reaches one quay, so the mains cancel out of the town's total.
+proof fn balances_add_up(outcomes: [Outcome], rain: [Rain]) {
+  require min_districts <= outcomes.size <= max_districts and rain.size == outcomes.size
+  require every seat in 0..outcomes.size { is_balanced(outcomes, rain, seat) }
+  claim accounts_for(outcomes, rain) by { cases outcomes.size }
+  prove is_balanced(outcomes, rain, 0)
+    and is_balanced(outcomes, rain, 1)
+    and is_balanced(outcomes, rain, 2)
+  prove if outcomes.size > 3 { is_balanced(outcomes, rain, 3) }
+  prove if outcomes.size > 4 { is_balanced(outcomes, rain, 4) }
+}
+
+spec fn is_within_capacity(outcome: Outcome, drains: Drains) -> Bool {
+  0 <= outcome.mains[0] <= drains.mains[0]
+    and 0 <= outcome.mains[1] <= drains.mains[1]
+    and 0 <= outcome.outfall <= drains.outfall
+}
+
+// A street floods exactly when the water backed up beneath its cover exceeds the cover's weight.
+spec fn obeys_weight(manhole: Manhole, weight: Int) -> Bool {
+  0 <= manhole.in_pipes <= weight
+    and manhole.on_street >= 0
+    and (manhole.on_street > 0) == (standing(manhole) > weight)
+}
+
+// Water stands at a quay only if its outfall is full. It stands on a hill only if each main is
+// full, or runs to a quay that's filled to its cover.
+spec fn backs_up_behind_full_pipes(outcomes: [Outcome], town: [Drains], seat: Seat) -> Bool {
+  here = outcomes[seat]
+  (standing(here.quay) == 0 or here.outfall == town[seat].outfall) and every branch in 0..2 {
+    quay = below(seat, branch, town.size)
+    standing(here.hill) == 0
+      or here.mains[branch] == town[seat].mains[branch]
+      or outcomes[quay].quay.in_pipes == town[quay].quay_cover
+  }
+}
+
+// A quay floods only when every hill above it with a lighter cover has had all its water back.
+spec fn spares_heavier_cover(outcomes: [Outcome], town: [Drains], quay: Seat) -> Bool {
+  every branch in 0..2 {
+    hill = above(quay, branch, town.size)
+    if outcomes[quay].quay.on_street > 0 and town[hill].hill_cover < town[quay].quay_cover {
+      outcomes[hill].mains[branch] == 0
+    }
+  }
 }
 
 fn lift_cover(backed_up: Int, weight: Int) -> Manhole {
@@ -47,6 +126,64 @@ fn lift_cover(backed_up: Int, weight: Int) -> Manhole {
 data Flow { mains: [Int; 2] = [0, 0], has_backed_up: [Bool; 2] = [false, false], outfall: Int = 0 }
 
 type Storm { town: [Drains], rain: [Rain], flows: List<Flow> }
+  claim min_districts <= @town.size <= max_districts
+  claim @rain.size == @town.size and @flows.size == @town.size
+  claim every seat in 0..@town.size { is_possible(@town, @rain, @flows, seat) }
+
+spec fn left_at_quay(rain: [Rain], flows: [Flow], quay: Seat) -> Int {
+  rain[quay].quay
+    + flows[above(quay, 0, flows.size)].mains[0]
+    + flows[above(quay, 1, flows.size)].mains[1]
+    - flows[quay].outfall
+}
+
+// No pipe is over its capacity, no manhole has given more than it got, and a main has backed up
+// only from a quay that's filled to its cover, behind a full outfall.
+spec fn is_possible(town: [Drains], rain: [Rain], flows: [Flow], seat: Seat) -> Bool {
+  flow = flows[seat]
+  left = left_at_quay(rain, flows, seat)
+  has_backed_up = flows[above(seat, 0, town.size)].has_backed_up[0]
+    or flows[above(seat, 1, town.size)].has_backed_up[1]
+  is_brimming = flow.outfall == town[seat].outfall and left >= town[seat].quay_cover
+  0 <= flow.mains[0] <= town[seat].mains[0]
+    and 0 <= flow.mains[1] <= town[seat].mains[1]
+    and 0 <= flow.outfall <= town[seat].outfall
+    and flow.mains[0] + flow.mains[1] <= rain[seat].hill
+    and left >= 0
+    and (not has_backed_up or is_brimming)
+}
+
+// More than the number of moves that are still possible. A main fills and then empties, only once.
+spec fn moves_left(flows: [Flow]) -> Int {
+  flows.sum(flow => max(flow.moves_left(0) + flow.moves_left(1) + 99 - flow.outfall, 0))
+}
+
+spec fn Flow.moves_left(self, branch: Branch) -> Int {
+  if @has_backed_up[branch] { @mains[branch] } else { 2 * 99 - @mains[branch] }
+}
+
+// Every hill runs before any quay does, so it makes no difference which district goes first.
+fn Storm.run_round(edit self) {
+  claim @town == old @town and @rain == old @rain
+  claim (old self).is_settled() or moves_left(@flows) < moves_left(old @flows)
+
+  for hill in 0..@town.size {
+    invariant @town == old @town and @rain == old @rain
+    invariant moves_left(@flows) < moves_left(old @flows)
+      or (@flows == old @flows and every seat in 0..hill { (old self).way_down(seat) is none })
+
+    @run_down(hill)
+  }
+
+  for quay in 0..@town.size {
+    invariant @town == old @town and @rain == old @rain
+    invariant moves_left(@flows) < moves_left(old @flows)
+      or (@flows == old @flows and every seat in 0..quay { (old self).is_at_rest(seat) })
+
+    @run_out(quay)
+    @back_up(quay)
+  }
+}
 
 fn Storm.size(self) -> TownSize { @town.size }
 
@@ -75,7 +212,14 @@ fn Storm.way_down(self, hill: Seat) -> Branch? {
 }
 
 fn Storm.run_down(edit self, hill: Seat) {
-  while @way_down(hill) is some(branch) { @flows[hill].mains[branch] += 1 }
+  claim moves_left(@flows) < moves_left(old @flows)
+    or (@flows == old @flows and @way_down(hill) is none)
+
+  while @way_down(hill) is some(branch) {
+    decreases moves_left(@flows)
+
+    @flows[hill].mains[branch] += 1
+  }
 }
 
 fn Storm.can_run_out(self, quay: Seat) -> Bool {
@@ -83,7 +227,14 @@ fn Storm.can_run_out(self, quay: Seat) -> Bool {
 }
 
 fn Storm.run_out(edit self, quay: Seat) {
-  while @can_run_out(quay) { @flows[quay].outfall += 1 }
+  claim moves_left(@flows) < moves_left(old @flows)
+    or (@flows == old @flows and not @can_run_out(quay))
+
+  while @can_run_out(quay) {
+    decreases moves_left(@flows)
+
+    @flows[quay].outfall += 1
+  }
 }
 
 fn Storm.cover_above(self, quay: Seat, branch: Branch) -> Int {
@@ -97,14 +248,19 @@ fn Storm.can_back_up(self, quay: Seat, branch: Branch) -> Bool {
 
 // The main that this quay's next unit backs up: the one to the lighter cover, or else the fuller.
 fn Storm.way_up(self, quay: Seat) -> Branch? {
-  if @quay_water(quay) <= @town[quay].quay_cover { return none }
+  if @can_run_out(quay) or @quay_water(quay) <= @town[quay].quay_cover { return none }
   (first, second) = (@cover_above(quay, 0), @cover_above(quay, 1))
   prefers_first = first < second or (first == second and @inflow(quay, 0) >= @inflow(quay, 1))
   choose(@can_back_up(quay, 0), @can_back_up(quay, 1), prefers_first)
 }
 
 fn Storm.back_up(edit self, quay: Seat) {
+  claim moves_left(@flows) < moves_left(old @flows)
+    or (@flows == old @flows and @way_up(quay) is none)
+
   while @way_up(quay) is some(branch) {
+    decreases moves_left(@flows)
+
     hill = above(quay, branch, @size())
     @flows[hill].mains[branch] -= 1
     @flows[hill].has_backed_up[branch] = true
@@ -118,10 +274,22 @@ table choose(is_first_open: Bool, is_second_open: Bool, prefers_first: Bool) -> 
   false | false | _     => none
 }
 
+fn Storm.is_at_rest(self, seat: Seat) -> Bool {
+  @way_down(seat) is none and not @can_run_out(seat) and @way_up(seat) is none
+}
+
 fn Storm.is_settled(self) -> Bool {
-  every seat in 0..@size() {
-    @way_down(seat) is none and not @can_run_out(seat) and @way_up(seat) is none
+  every seat in 0..@size() { @is_at_rest(seat) }
+}
+
+fn Storm.outcomes(self) -> List<Outcome> {
+  claim result.size == @town.size
+  claim every seat in 0..@town.size { result[seat] == @outcome(seat) }
+  claim if @is_settled() {
+    every seat in 0..@town.size { backs_up_behind_full_pipes(result, @town, seat) }
   }
+
+  List.filled_by(@town.size, seat => @outcome(seat))
 }
 
 fn Storm.outcome(self, seat: Seat) -> Outcome {
