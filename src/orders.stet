@@ -1,0 +1,47 @@
+// What a player can have their crew do before a storm. An order has no way to name another
+// district's cover or gate.
+import ./drains { Branch, Drains, Seat, Units, below, max_districts, min_districts }
+
+pub const clear_main_capacity = 8
+pub const clear_outfall_capacity = 10
+pub const sandbag_weight = 2
+
+// A main is cleared from the hill where it starts, and its gate is at the quay where it ends.
+pub type Order = clear_main(Branch) | clear_outfall | close_gate(Branch) | weigh_hill | weigh_quay
+
+pub const all: List<Order> = [
+  :clear_main(0),
+  :clear_main(1),
+  :clear_outfall,
+  :close_gate(0),
+  :close_gate(1),
+  :weigh_hill,
+  :weigh_quay,
+]
+
+// Whether the gate at the foot of this hill's main is closed.
+pub fn is_gate_closed(orders: [Order?], hill: Seat, branch: Branch) -> Bool {
+  orders[below(hill, branch, orders.size)] == :close_gate(branch)
+}
+
+// Carries out each district's order, if it gave one. They all take effect at once.
+pub fn carry_out(town: [Drains], orders: [Order?]) -> List<Drains> {
+  require min_districts <= town.size <= max_districts and orders.size == town.size
+
+  List.filled_by(town.size, seat => {
+    drains = town[seat]
+    order = orders[seat]
+    Drains {
+      hill_cover: drains.hill_cover + if order == :weigh_hill { sandbag_weight } else { 0 },
+      quay_cover: drains.quay_cover + if order == :weigh_quay { sandbag_weight } else { 0 },
+      mains: [main_capacity(town, orders, seat, 0), main_capacity(town, orders, seat, 1)],
+      outfall: if order == :clear_outfall { clear_outfall_capacity } else { drains.outfall },
+    }
+  })
+}
+
+// A closed gate stops even a main that has been cleared.
+fn main_capacity(town: [Drains], orders: [Order?], hill: Seat, branch: Branch) -> Units {
+  if is_gate_closed(orders, hill, branch) { return 0 }
+  if orders[hill] == :clear_main(branch) { clear_main_capacity } else { town[hill].mains[branch] }
+}
