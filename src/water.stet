@@ -52,7 +52,7 @@ pub fn run_storm(town: [Drains], rain: [Rain]) -> List<Outcome> {
 }
 
 // All the rain is in the pipes, on the streets or in the river.
-spec fn accounts_for(outcomes: [Outcome], rain: [Rain]) -> Bool {
+pub spec fn accounts_for(outcomes: [Outcome], rain: [Rain]) -> Bool {
   rain.sum(fell => fell.hill + fell.quay)
     == outcomes.sum(it => it.hill.in_pipes + it.quay.in_pipes)
       + outcomes.sum(it => it.hill.on_street + it.quay.on_street)

@@ -1,0 +1,64 @@
+// The secrets of a storm that hasn't broken yet: each district's rain and order. They leave this
+// module in two ways only, as one player's `View` or in the `Report` once the storm breaks.
+import ./drains { Drains, Rain, Seat }
+import ./orders { Order }
+import ./water { Outcome }
+import ./weather { Forecast }
+
+pub type Plans { forecast: Forecast, orders: List<Order?> }
+  claim @orders.size == @forecast.town.size
+
+pub fn Plans.new(take forecast: Forecast) -> Plans {
+  Plans { orders: List.filled(forecast.town.size, none), forecast }
+}
+
+// This replaces any order that the district gave before.
+pub fn Plans.give(edit self, seat: Seat, order: Order) {
+  claim @orders[seat] == order
+  claim every other in 0..@orders.size { other == seat or @orders[other] == (old @orders)[other] }
+  claim @forecast == old @forecast
+
+  @orders[seat] = order
+}
+
+// Everyone may know that a district has given an order, but not which.
+pub fn Plans.has_ordered(self, seat: Seat) -> Bool { @orders[seat] is not none }
+
+// What one player may know. `town` is the drains before anyone's order.
+pub data View { seat: Seat, town: List<Drains>, rain: Rain, order: Order? }
+
+pub fn Plans.view(self, seat: Seat) -> View {
+  View { seat, town: @forecast.town, rain: @forecast.rain[seat], order: @orders[seat] }
+}
+
+// A player's view is the same whatever the others' rain and orders are.
+pub proof fn view_keeps_secrets(a: Plans, b: Plans, seat: Seat) {
+  require a.forecast.town == b.forecast.town and seat < a.orders.size
+  require a.forecast.rain[seat] == b.forecast.rain[seat] and a.orders[seat] == b.orders[seat]
+
+  claim a.view(seat) == b.view(seat)
+}
+
+// All that happened in a storm. `town` is the drains after the orders.
+pub data Report {
+  town: List<Drains>,
+  rain: List<Rain>,
+  orders: List<Order?>,
+  outcomes: List<Outcome>,
+}
+
+pub fn Plans.break_storm(self) -> Report {
+  claim result.rain == @forecast.rain and result.orders == @orders
+  claim water.accounts_for(result.outcomes, @forecast.rain)
+
+  // Nothing gets through a gate that a player closed.
+  claim every quay in 0..@orders.size {
+    if @orders[quay] is some(:close_gate(branch)) {
+      result.outcomes[drains.above(quay, branch, @orders.size)].mains[branch] == 0
+    }
+  }
+
+  town = orders.carry_out(@forecast.town, @orders)
+  outcomes = water.run_storm(town, @forecast.rain)
+  Report { town, rain: @forecast.rain, orders: @orders, outcomes }
+}
