@@ -10,6 +10,10 @@ pub type Seat = Int where 0 <= it < max_districts  // A district's position in t
 pub type Branch = Int where 0 <= it <= 1           // One of a hill's two mains, from the west.
 pub type Units = Int where 0 <= it <= 99           // Rain, a pipe's capacity or a cover's weight.
 
+const district_names: [Str; max_districts] = ["Alder", "Birch", "Cedar", "Daisy", "Elder"]
+
+pub fn district_name(seat: Seat) -> Str { district_names[seat] }
+
 // One district's covers and pipes. Its mains are the two that leave its hill.
 pub data Drains { hill_cover: Units, quay_cover: Units, mains: [Units; 2], outfall: Units }
 
