@@ -1,6 +1,8 @@
 // What a player can have their crew do before a storm. An order has no way to name another
 // district's cover or gate.
-import ./drains { Branch, Drains, Seat, Units, below, max_districts, min_districts }
+import ./drains {
+  Branch, Drains, Seat, TownSize, Units, above, below, district_name, max_districts, min_districts,
+}
 
 pub const clear_main_capacity = 8
 pub const clear_outfall_capacity = 10
@@ -44,4 +46,20 @@ pub fn carry_out(town: [Drains], orders: [Order?]) -> List<Drains> {
 fn main_capacity(town: [Drains], orders: [Order?], hill: Seat, branch: Branch) -> Units {
   if is_gate_closed(orders, hill, branch) { return 0 }
   if orders[hill] == :clear_main(branch) { clear_main_capacity } else { town[hill].mains[branch] }
+}
+
+// What this district's player types for an order, such as "clear birch".
+pub fn Order.wording(self, seat: Seat, size: TownSize) -> Text {
+  match self {
+    :clear_main(branch) => "clear {district_name(below(seat, branch, size)).lower_ascii()}"
+    :clear_outfall => "clear outfall"
+    :close_gate(branch) => "close {district_name(above(seat, branch, size)).lower_ascii()}"
+    :weigh_hill => "weigh hill"
+    :weigh_quay => "weigh quay"
+  }
+}
+
+// Finds the order that a player typed. Its target may be shortened.
+pub fn find(verb: Str, target: Str, seat: Seat, size: TownSize) -> Order? {
+  all.first_where(order => order.wording(seat, size).starts_with("{verb} {target}"))
 }

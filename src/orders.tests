@@ -26,3 +26,23 @@ test "a gate closes the main that comes down to the player's quay" {
 test "a closed gate beats a cleared main" {
   expect with_orders([:clear_main(0), :close_gate(0), none])[0].mains == [0, 3]
 }
+
+test "an order is found by its wording, or by its target's first letter" {
+  size = each(3, 4, 5)
+  for seat in 0..size {
+    for order in all {
+      [verb, target] = order.wording(seat, size).words().list() else panic("two words")
+      expect find(verb, target, seat, size) == order
+      expect find(verb, target[..1], seat, size) == order
+    }
+  }
+}
+
+test "a player can't reach a pipe that doesn't touch their district" {
+  expect find("clear", "cedar", 0, 5) == :clear_main(1)
+  expect find("close", "elder", 0, 5) == :close_gate(0)
+  expect find("clear", "elder", 0, 5) == none
+  expect find("close", "cedar", 0, 5) == none
+  expect find("close", "outfall", 0, 5) == none
+  expect find("weigh", "birch", 0, 5) == none
+}

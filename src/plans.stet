@@ -47,6 +47,16 @@ pub data Report {
   outcomes: List<Outcome>,
 }
 
+// The units on each district's streets.
+pub fn Report.floods(self) -> List<Int> {
+  claim result.size == @outcomes.size
+  claim every seat, outcome in @outcomes {
+    result[seat] == outcome.hill.on_street + outcome.quay.on_street
+  }
+
+  @outcomes.map(outcome => outcome.flooded())
+}
+
 pub fn Plans.break_storm(self) -> Report {
   claim result.rain == @forecast.rain and result.orders == @orders
   claim water.accounts_for(result.outcomes, @forecast.rain)

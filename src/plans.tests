@@ -7,9 +7,7 @@ fn cloudburst() -> Plans {
   })
 }
 
-fn floods(plans: Plans) -> List<Int> {
-  plans.break_storm().outcomes.map(outcome => outcome.flooded())
-}
+fn floods(plans: Plans) -> List<Int> { plans.break_storm().floods() }
 
 test "a cleared main steers the flood to a neighbor, who can send it back" {
   var plans = cloudburst()
