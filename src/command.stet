@@ -9,7 +9,10 @@ fn is_name(word: Str) -> Bool {
   1 <= word.size <= max_name_size and word.bytes.all(byte => byte is 'a'..='z' | '0'..='9')
 }
 
-pub type Command = join(name: Name, town: Name) | quit
+// What a player can do once they're in a town.
+pub type Action = start | order(verb: Text, target: Text) | look
+
+pub type Command = join(name: Name, town: Name) | act(Action) | quit
 
 pub type Mistake = not_a_command | bad_name
 
@@ -19,6 +22,9 @@ pub fn parse(line: Str) -> Command fails Mistake {
   match lowered.words().list() {
     ["join", name] => :join(parse_name(name), parse_name("main"))
     ["join", name, town] => :join(parse_name(name), parse_name(town))
+    ["start"] => :act(:start)
+    [verb, target] if verb is "clear" | "close" | "weigh" => :act(:order(verb, target))
+    ["look"] => :act(:look)
     ["quit"] => :quit
     else => fail Mistake.not_a_command
   }
@@ -37,4 +43,6 @@ expect parse("  JOIN  Ann ") == :join("ann", "main")
 expect parse("join ann abcdefghijk1") == :join("ann", "abcdefghijk1")
 expect parse("join ann abcdefghijk12") fails :bad_name
 expect parse("join ann:") fails :bad_name
+expect parse("Clear Birch") == :act(:order("clear", "birch"))
+expect parse("clear") fails :not_a_command
 expect parse("join") fails :not_a_command

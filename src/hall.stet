@@ -2,7 +2,7 @@
 // draft, so if it fails or panics, the state stays as it was and the other connections carry on.
 import shared_state { SharedState, Table, Visitor }
 import tasks
-import ./command { Name }
+import ./command { Action, Name }
 import ./town { Outbox, Refusal, Town }
 
 pub shared port Shared = SharedState<Hall>
@@ -31,6 +31,13 @@ fn leave(name: Name, town_name: Name) {
     town.leave(name)
     if town.is_empty() { hall.towns.remove(town_name) }
     tx.wake_all(news_of(town_name))
+  })
+}
+
+pub fn Member.act(self, action: Action) {
+  shared_state.change(Shared, (hall, tx) => {
+    hall.towns.at_to_edit(@town).act(@name, action)
+    tx.wake_all(@news())
   })
 }
 

@@ -63,6 +63,86 @@ test "a mistake doesn't cost a player their place" with scenarios {
   })
 }
 
+// Starts a game, and returns each player's first briefing.
+fn start_game(players: [Str], town: Str = "main") -> List<Text> {
+  gather(players, town)
+  [send(players[0], "start")] + players[1..].map(player => receive(player))
+}
+
+test "a game needs three players, and takes nobody once it has started" with scenarios {
+  with_server(() => {
+    expect send("ann", "start").ends_with("Join a town first: join NAME [TOWN]\n")
+    gather(["ann", "bob"])
+    expect send("ann", "start") == "In town: ann, bob. A game needs 1 more.\n"
+    expect send("ann", "weigh hill").starts_with("The game hasn't started.")
+
+    gather(["cat"])
+    expect send("cat", "start").contains("on Cedar Quay. Choose one order")
+    expect send("cat", "start") == "The game has already started.\n"
+    expect send("dan", "join dan").contains("in the middle of a game")
+  })
+}
+
+test "an order is secret, and can be changed until the storm breaks" with scenarios {
+  with_server(() => {
+    _ = start_game(["ann", "bob", "cat"])
+    before = send("bob", "look")
+    expect send("ann", "clear alder").starts_with("That isn't one of your orders.")
+    expect send("ann", "clear b").starts_with("Your secret order: clear birch.\n")
+    expect send("ann", "close cedar") == "Your secret order: close cedar.\n"
+    expect send("ann", "look").contains("> close cedar")
+
+    expect receive("bob") == "ann has given an order. Waiting for bob, cat.\n"
+    expect send("bob", "look").lines().first_items(20) == before.lines().first_items(20)
+
+    _ = send("bob", "weigh hill")
+    report = send("cat", "weigh quay")
+    expect report.lines().any(line => line.starts_with("Alder") and line.contains("close cedar"))
+  })
+}
+
+test "orders that arrive at once break the storm once" with scenarios {
+  with_server(() => {
+    players = ["ann", "bob", "cat", "dan"]
+    _ = start_game(players)
+    replies = simulate(only: [], () => {
+      tasks.map(players, player => send(player, "clear outfall") + receive(player))
+    })
+
+    for reply in replies {
+      expect reply.count("breaks ===") == 1
+      expect reply.lines().count(line => line.contains("+") and line.contains("clear outfall")) == 4
+    }
+  })
+}
+
+test "a storm doesn't wait for a player who has left" with scenarios {
+  with_server(() => {
+    _ = start_game(["ann", "bob", "cat"])
+    _ = send("ann", "weigh hill")
+    expect not send("bob", "weigh hill").contains("breaks")
+    close("cat")
+    expect receive("bob").contains("Storm 1 breaks")
+  })
+}
+
+test "a game ends after five storms, and the town can play again" with scenarios {
+  with_server(() => {
+    players = ["ann", "bob", "cat", "dan", "eve"].first_items(each(3, 4, 5))
+    _ = start_game(players)
+    for storm in 1..=5 {
+      for player in players[1..] { _ = send(player, "weigh quay") }
+      _ = receive("ann")
+      report = send("ann", "clear outfall")
+      expect report.contains("Storm {storm} breaks")
+      expect report.contains("The game goes to") == (storm == 5)
+      expect report.lines().all(line => line.size <= 80)
+    }
+
+    expect send("ann", "start").contains("Storm 1 of 5")
+  })
+}
+
 test "a shutdown doesn't wait for an idle player" with scenarios {
   with_server(() => {
     gather(["ann"])

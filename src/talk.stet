@@ -40,6 +40,7 @@ fn admit(edit connection: listener.Connection) -> Member? {
         connection.send("{refusal.advice}\n")
         continue
       }
+      :act(_) => connection.send("Join a town first: join NAME [TOWN]\n")
       :quit => {
         connection.send("Goodbye.\n")
         return none
@@ -67,6 +68,7 @@ fn serve_member(edit connection: listener.Connection, member: Member) {
 
     match typed {
       :join(_, _) => member.tell("You have already joined.\n")
+      :act(action) => member.act(action)
       :quit => return connection.send("{member.take_outbox().text}Goodbye.\n")
     }
   }

@@ -1,7 +1,9 @@
 // A town is a group of players who play together, and what each of them has yet to be told.
-import ./command { Name }
+import ./command { Action, Name }
+import ./drains { max_districts, min_districts }
+import ./game { Game, storms_per_game }
+import ./screens
 
-const max_players = 5
 const max_outbox_size = 16 << 10  // A player who falls further behind than this is disconnected.
 
 // What a player has yet to be sent. If `is_last` is set, their connection ends after that.
@@ -15,11 +17,13 @@ fn Outbox.add(edit self, text: Str) {
 
 type Player { name: Name, outbox: Outbox = Outbox {} }
 
-pub type Town { players: List<Player> = [] }
+// `players` is those who are still connected.
+pub type Town { players: List<Player> = [], game: Game? = none }
 
 pub table Refusal | advice: Str {
   name_taken      | "That name is taken."
   town_full       | "That town is full. Try another: join NAME TOWN"
+  game_under_way  | "That town is in the middle of a game. Try another: join NAME TOWN"
 }
 
 pub fn Town.new() -> Town { Town {} }
@@ -27,7 +31,8 @@ pub fn Town.new() -> Town { Town {} }
 pub fn Town.is_empty(self) -> Bool { @players.is_empty() }
 
 pub fn Town.join(edit self, name: Name) fails Refusal {
-  if @players.size >= max_players { fail Refusal.town_full }
+  if @game is not none { fail Refusal.game_under_way }
+  if @players.size >= max_districts { fail Refusal.town_full }
   if @players.any(player => player.name == name) { fail Refusal.name_taken }
   @players.push(Player { name })
   @tell_everyone("{name} has joined. {@roll_call()}\n")
@@ -36,11 +41,92 @@ pub fn Town.join(edit self, name: Name) fails Refusal {
 pub fn Town.leave(edit self, name: Name) {
   @players.retain(player => player.name != name)
   @tell_everyone("{name} has left. {@roll_call()}\n")
+  @break_storm_if_all_ordered()
+}
+
+pub fn Town.act(edit self, name: Name, action: Action) {
+  match action {
+    :start => @start(name)
+    :order(verb, target) => @give_order(name, verb, target)
+    :look => @tell(name, @situation(name))
+  }
+}
+
+fn Town.start(edit self, name: Name) {
+  if @game is not none { return @tell(name, "The game has already started.\n") }
+  if @players.size < min_districts { return @tell(name, "{@roll_call()}\n") }
+  @game = Game(@names())
+  @tell_everyone("{name} has started the game.\n")
+  @forecast_storm()
+}
+
+fn Town.forecast_storm(edit self) {
+  @running_game().forecast_storm()
+  for name in @names() { @tell(name, @situation(name)) }
+}
+
+// The others hear only that a player has given an order, and not if they change it.
+fn Town.give_order(edit self, name: Name, verb: Str, target: Str) {
+  edit game = @game else return @tell(name, "The game hasn't started. {@roll_call()}\n")
+  is_first = not game.has_ordered(name)
+  wording = game.give_order(name, verb, target) catch refusal {
+    return @tell(name, "{refusal.advice}\n")
+  }
+
+  @tell(name, "Your secret order: {wording}.\n")
+  if is_first and not @yet_to_order().is_empty() {
+    @tell_everyone("{name} has given an order. Waiting for {@yet_to_order().join(", ")}.\n")
+  }
+
+  @break_storm_if_all_ordered()
+}
+
+fn Town.yet_to_order(self) -> List<Text> {
+  @names().filter(name => not @running_game().has_ordered(name))
+}
+
+fn Town.break_storm_if_all_ordered(edit self) {
+  if @game?.is_planning() == true and @yet_to_order().is_empty() { @break_storm() }
+}
+
+fn Town.break_storm(edit self) {
+  report = @running_game().break_storm()
+  game = @running_game()
+  for edit player in @players {
+    player.outbox.add("\n=== Storm {game.storm} breaks ===\n")
+    player.outbox.add(screens.aftermath(report, game.seat(player.name), game.players, game.totals))
+  }
+
+  if game.is_over() { @end_game() } else { @forecast_storm() }
+}
+
+fn Town.end_game(edit self) {
+  game = @game.take() else panic("only a game can end")
+  @tell_everyone("\n=== The sky clears ===\n{screens.standings(game.players, game.totals)}")
+  @tell_everyone("{screens.winners(game.players, game.totals)}{@roll_call()}\n")
+}
+
+// What `look` shows.
+fn Town.situation(self, name: Name) -> Text {
+  game = @game else return "{@roll_call()}\n"
+  view = game.view(name) else return screens.standings(game.players, game.totals)
+  "\n=== Storm {game.storm} of {storms_per_game} ===\n{screens.briefing(view, game.players)}"
 }
 
 fn Town.roll_call(self) -> Text {
-  "In town: {@players.map(player => "{player.name}").join(", ")}."
+  present = "In town: {@names().join(", ")}."
+  missing = min_districts - @players.size
+  if @game is not none { return present }
+  if missing > 0 {
+    "{present} A game needs {missing} more."
+  } else {
+    "{present} Type `start` to play."
+  }
 }
+
+fn Town.names(self) -> List<Text> { @players.map(player => "{player.name}") }
+
+fn Town.running_game(self) -> edit Game { @game else panic("a game is under way") }
 
 pub fn Town.has_output(self, name: Name) -> Bool { not @player(name).outbox.text.is_empty() }
 

@@ -1,0 +1,70 @@
+// One game: a run of storms among the same players, and the scores so far.
+import ./drains { Seat, max_districts, min_districts }
+import ./orders { Order }
+import ./plans { Plans, Report, View }
+import ./scores { Score }
+import ./weather
+
+pub const storms_per_game = 5
+
+// `players` has a name for each district, and keeps it even if that player leaves. `storm` counts
+// from 1. There are no `plans` between a storm's breaking and the next one's forecast.
+pub type Game {
+  pub readonly players: List<Text>,
+  pub readonly totals: List<Score>,
+  pub readonly storm: Int = 0,
+  plans: Plans? = none,
+}
+
+pub table Refusal | advice: Str {
+  between_storms  | "Too late: that storm has broken. Wait for the next forecast."
+  no_such_order   | "That isn't one of your orders. Type `look` to see them."
+}
+
+pub fn Game.new(take players: List<Text>) -> Game {
+  require min_districts <= players.size <= max_districts
+
+  Game { totals: List.filled(players.size, Score {}), players }
+}
+
+pub fn Game.seat(self, player: Str) -> Seat {
+  @players.find_where(name => name == player) else panic("nobody joins a game that has begun")
+}
+
+pub fn Game.is_planning(self) -> Bool { @plans is not none }
+
+pub fn Game.is_over(self) -> Bool { @storm == storms_per_game and not @is_planning() }
+
+pub fn Game.forecast_storm(edit self) {
+  require not @is_planning() and not @is_over()
+
+  @storm += 1
+  @plans = Plans(weather.deal(@players.size))
+}
+
+pub fn Game.view(self, player: Str) -> View? { @plans?.view(@seat(player)) }
+
+pub fn Game.has_ordered(self, player: Str) -> Bool { @plans?.has_ordered(@seat(player)) == true }
+
+// Returns the order's full wording.
+pub fn Game.give_order(edit self, player: Str, verb: Str, target: Str) -> Text fails Refusal {
+  seat = @seat(player)
+  edit plans = @plans else fail Refusal.between_storms
+  order = orders.find(verb, target, seat, @players.size) else fail Refusal.no_such_order
+  plans.give(seat, order)
+  order.wording(seat, @players.size)
+}
+
+pub fn Game.break_storm(edit self) -> Report {
+  // A district gains a point if no other had less on its streets, and otherwise gains nothing.
+  claim every seat in 0..@totals.size {
+    floods = result.floods()
+    is_beaten = any other in 0..floods.size { floods[other] < floods[seat] }
+    @totals[seat].points == (old @totals)[seat].points + if is_beaten { 0 } else { 1 }
+  }
+
+  plans = @plans.take() else panic("a storm breaks only after its forecast")
+  report = plans.break_storm()
+  @totals = scores.after_storm(@totals, report.floods())
+  report
+}
