@@ -7,18 +7,42 @@ import ./town { Outbox, Refusal, Town }
 
 pub shared port Shared = SharedState<Hall>
 
-pub type Hall { towns: Table<Name, Town> = Table() }
+pub type Hall { time_to_order: Duration, towns: Table<Name, Town> = Table() }
 
 fn Hall.visit_tables(edit self, edit visitor: Visitor) { @towns.visit(edit visitor) }
 
-pub fn new() -> SharedState<Hall> { shared_state.new(Hall {}, Hall.visit_tables) }
+pub fn new(time_to_order: Duration) -> SharedState<Hall> {
+  shared_state.new(Hall { time_to_order }, Hall.visit_tables)
+}
+
+// Moves each game on when its deadline passes, until the server stops.
+pub fn keep_time() {
+  while tasks.sleep(250ms) is :woke {
+    now = Clock.monotonic()
+    due = shared_state.read(Shared, hall => hall.towns.keys_where((_, town) => town.is_due(now)))
+    for town_name in due {
+      // A bug in one town's game mustn't end the others.
+      tasks.isolated(() => keep_time_in(town_name)) catch why {
+        Log.line("the game in {town_name} couldn't move on: {why}")
+      }
+    }
+  }
+}
+
+fn keep_time_in(town_name: Name) {
+  shared_state.change(Shared, (hall, tx) => {
+    edit town = hall.towns.get_to_edit(town_name) else return  // Its players may have just left.
+    town.keep_time()
+    tx.wake_all(news_of(town_name))
+  })
+}
 
 // A connection's place in a town. However the connection ends, dropping this gives the place up.
 pub unique type Member { pub readonly name: Name, town: Name } cleanup leave(name, town)
 
 pub fn join(name: Name, town_name: Name) -> Member fails Refusal {
   shared_state.change(Shared, (hall, tx) => {
-    hall.towns.get_or_insert(town_name, Town()).join(name)
+    hall.towns.get_or_insert(town_name, Town(hall.time_to_order)).join(name)
     tx.wake_all(news_of(town_name))
   })
 

@@ -7,14 +7,17 @@ import server/listener
 import ./hall { Shared }
 import ./talk
 
+type Seconds = Int where 1 <= it <= 600
+
 data Options is cli.Cli {
-  listen: net.Address,  // where players connect
+  listen: net.Address,    // where players connect
+  seconds: Seconds = 90,  // how long players have to give their orders for each storm
 }
 
 // The exit code is 2 for a bad option, and 1 for any other failure.
 fn main() {
-  Options { listen: address } = cli.read<Options>("manholes")
-  with Shared = hall.new() {
+  Options { listen: address, seconds } = cli.read<Options>("manholes")
+  with Shared = hall.new(Duration.from_seconds(seconds)) {
     has_listened = listener.serve(
       address.host,
       address.port,
@@ -22,6 +25,7 @@ fn main() {
       port => Console.line("listening on {address.line_with_port(port)}"),
       connection => talk.handle_connection(edit connection),
       talk.send_goodbye,
+      background: hall.keep_time,
     )
     if not has_listened { tasks.quit(1) }
   }

@@ -1,7 +1,7 @@
 // These tests run the real main on a simulated network and clock. Each connection is named after
 // its player.
 import tasks
-import server/scenarios { checkpoint, close, send_sigterm, write_bytes }
+import server/scenarios { checkpoint, close, send_sigterm, wait, write_bytes }
 
 fn with_server(scenario: fn()) {
   scenarios.run(main, settings: ["--listen", "127.0.0.1:8090"], scenario)
@@ -137,9 +137,49 @@ test "a game ends after five storms, and the town can play again" with scenarios
       expect report.contains("Storm {storm} breaks")
       expect report.contains("The game goes to") == (storm == 5)
       expect report.lines().all(line => line.size <= 80)
+      wait(11s)
     }
 
     expect send("ann", "start").contains("Storm 1 of 5")
+  })
+}
+
+test "a storm breaks at its deadline, and a late order isn't taken for the next" with scenarios {
+  with_server(() => {
+    expect start_game(["ann", "bob", "cat"])[0].contains("The storm breaks in 90 seconds")
+    _ = send("ann", "weigh hill")
+    wait(88s)
+    expect receive("ann") == ""
+
+    wait(2s)
+    report = receive("ann")
+    expect report.contains("weigh hill") and report.count("(none)") == 2
+    expect send("bob", "weigh quay").ends_with("Wait for the next forecast.\n")
+
+    wait(10s)
+    briefing = receive("bob")
+    expect briefing.contains("Storm 2 of 5") and not briefing.contains("\n>")
+  })
+}
+
+test "a game runs to its end with nobody giving orders" with scenarios {
+  with_server(() => {
+    _ = start_game(["ann", "bob", "cat"])
+    close("bob")
+    wait(9m)
+    news = receive("ann")
+    expect news.count("breaks ===") == 5 and news.contains("The game goes to")
+    expect send("dan", "join dan").contains("In town: ann, cat, dan.")
+  })
+}
+
+test "a town that everyone leaves in mid-game is free again" with scenarios {
+  with_server(() => {
+    players = ["ann", "bob", "cat"]
+    _ = start_game(players)
+    for player in players { close(player) }
+    wait(1s)
+    expect send("dan", "join dan").contains("In town: dan. A game needs 2 more.")
   })
 }
 

@@ -4,6 +4,10 @@ import ./drains { max_districts, min_districts }
 import ./game { Game, storms_per_game }
 import ./screens
 
+// The pause after a storm gives players time to read the report. It also means that an order which
+// just misses one storm is refused, and isn't taken for the next.
+const pause = 10s
+
 const max_outbox_size = 16 << 10  // A player who falls further behind than this is disconnected.
 
 // What a player has yet to be sent. If `is_last` is set, their connection ends after that.
@@ -17,8 +21,14 @@ fn Outbox.add(edit self, text: Str) {
 
 type Player { name: Name, outbox: Outbox = Outbox {} }
 
-// `players` is those who are still connected.
-pub type Town { players: List<Player> = [], game: Game? = none }
+pub type Town {
+  time_to_order: Duration,
+  players: List<Player> = [],  // Those who are still connected.
+  game: Game? = none,
+  deadline: MonotonicTime? = none,  // When the game next moves on by itself.
+}
+  // A game never waits without a deadline.
+  claim @game is none or @deadline is not none
 
 pub table Refusal | advice: Str {
   name_taken      | "That name is taken."
@@ -26,7 +36,7 @@ pub table Refusal | advice: Str {
   game_under_way  | "That town is in the middle of a game. Try another: join NAME TOWN"
 }
 
-pub fn Town.new() -> Town { Town {} }
+pub fn Town.new(time_to_order: Duration) -> Town { Town { time_to_order } }
 
 pub fn Town.is_empty(self) -> Bool { @players.is_empty() }
 
@@ -52,16 +62,26 @@ pub fn Town.act(edit self, name: Name, action: Action) {
   }
 }
 
+pub fn Town.is_due(self, now: MonotonicTime) -> Bool { @deadline is some(due) and due <= now }
+
+// If the deadline has passed, this breaks the storm without the missing orders, or ends the pause.
+pub fn Town.keep_time(edit self) {
+  if not @is_due(Clock.monotonic()) { return }
+  if @running_game().is_planning() { @break_storm() } else { @forecast_storm() }
+}
+
 fn Town.start(edit self, name: Name) {
   if @game is not none { return @tell(name, "The game has already started.\n") }
   if @players.size < min_districts { return @tell(name, "{@roll_call()}\n") }
-  @game = Game(@names())
   @tell_everyone("{name} has started the game.\n")
+  @game = Game(@names())
+  @deadline = Clock.monotonic()
   @forecast_storm()
 }
 
 fn Town.forecast_storm(edit self) {
   @running_game().forecast_storm()
+  @deadline = Clock.monotonic() + @time_to_order
   for name in @names() { @tell(name, @situation(name)) }
 }
 
@@ -97,11 +117,14 @@ fn Town.break_storm(edit self) {
     player.outbox.add(screens.aftermath(report, game.seat(player.name), game.players, game.totals))
   }
 
-  if game.is_over() { @end_game() } else { @forecast_storm() }
+  if game.is_over() { return @end_game() }
+  @deadline = Clock.monotonic() + pause
+  @tell_everyone("The next forecast comes in {@time_left()}.\n")
 }
 
 fn Town.end_game(edit self) {
   game = @game.take() else panic("only a game can end")
+  @deadline = none
   @tell_everyone("\n=== The sky clears ===\n{screens.standings(game.players, game.totals)}")
   @tell_everyone("{screens.winners(game.players, game.totals)}{@roll_call()}\n")
 }
@@ -109,8 +132,20 @@ fn Town.end_game(edit self) {
 // What `look` shows.
 fn Town.situation(self, name: Name) -> Text {
   game = @game else return "{@roll_call()}\n"
-  view = game.view(name) else return screens.standings(game.players, game.totals)
+  view = game.view(name) else {
+    standings = screens.standings(game.players, game.totals)
+    return "{standings}The next forecast comes in {@time_left()}.\n"
+  }
+
   "\n=== Storm {game.storm} of {storms_per_game} ===\n{screens.briefing(view, game.players)}"
+    + "The storm breaks in {@time_left()}, or when everyone has given an order.\n"
+}
+
+fn Town.time_left(self) -> Text {
+  due = @deadline else panic("a game has a deadline")
+
+  // The deadline may have passed since the last look at the clock.
+  max((due - Clock.monotonic()).ms(), 0).ceil_div(1000).with_noun("second", "seconds")
 }
 
 fn Town.roll_call(self) -> Text {
