@@ -10,11 +10,11 @@ fn is_name(word: Str) -> Bool {
 }
 
 // What a player can do once they're in a town.
-pub type Action = start | order(verb: Text, target: Text) | look
+pub type Action = start | order(verb: Text, target: Text) | look | say(Text)
 
-pub type Command = join(name: Name, town: Name) | act(Action) | quit
+pub type Command = join(name: Name, town: Name) | act(Action) | help | rules | quit
 
-pub type Mistake = not_a_command | bad_name
+pub type Mistake = not_a_command | bad_name | unprintable
 
 // Capitals and extra spaces make no difference.
 pub fn parse(line: Str) -> Command fails Mistake {
@@ -25,6 +25,9 @@ pub fn parse(line: Str) -> Command fails Mistake {
     ["start"] => :act(:start)
     [verb, target] if verb is "clear" | "close" | "weigh" => :act(:order(verb, target))
     ["look"] => :act(:look)
+    ["say", _, ..] => :act(:say(parse_message(line.trim()["say".size..].trim())))
+    ["help"] => :help
+    ["rules"] => :rules
     ["quit"] => :quit
     else => fail Mistake.not_a_command
   }
@@ -32,9 +35,16 @@ pub fn parse(line: Str) -> Command fails Mistake {
 
 fn parse_name(word: Str) -> Name fails Mistake { Name.of(word) else fail Mistake.bad_name }
 
+// With a control character, a message could pass for the server's or someone else's.
+fn parse_message(message: Str) -> Text fails Mistake {
+  if message.chars.any(char => char.is_unsafe_to_print()) { fail Mistake.unprintable }
+  message
+}
+
 pub fn Mistake.advice(self) -> Text {
   match self {
-    :not_a_command => "That isn't a command."
+    :not_a_command => "That isn't a command. Type `help` to see them."
+    :unprintable => "A message can't have control characters."
     :bad_name => "A name is 1 to {max_name_size} letters or digits."
   }
 }
@@ -45,4 +55,11 @@ expect parse("join ann abcdefghijk12") fails :bad_name
 expect parse("join ann:") fails :bad_name
 expect parse("Clear Birch") == :act(:order("clear", "birch"))
 expect parse("clear") fails :not_a_command
+expect parse(" SAY  Trust me, Zoë ") == :act(:say("Trust me, Zoë"))
+expect parse("say hi\rDriest: me") fails :unprintable
+expect parse("say \u{1b}[2J") fails :unprintable
 expect parse("join") fails :not_a_command
+
+test "no line makes the parser panic" (start: Text, rest: Text) {
+  _ = parse(each(start, "say", " say ", "join ", "clear ") + rest) catch _ {}
+}

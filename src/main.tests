@@ -22,7 +22,7 @@ fn gather(players: [Str], town: Str = "main") {
 
 test "players hear who joins and leaves their own town" with scenarios {
   with_server(() => {
-    expect receive("ann").starts_with("Dancing Manhole Covers")
+    expect receive("ann").contains("Dancing Manhole Covers")
     expect send("ann", "join Ann").starts_with("ann has joined. In town: ann.")
     gather(["bob"])
     gather(["cat"], "elsewhere")
@@ -180,6 +180,41 @@ test "a town that everyone leaves in mid-game is free again" with scenarios {
     for player in players { close(player) }
     wait(1s)
     expect send("dan", "join dan").contains("In town: dan. A game needs 2 more.")
+  })
+}
+
+test "help and the rules are there before and after joining" with scenarios {
+  with_server(() => {
+    expect send("ann", "rules").contains("A cover holds as many units as it weighs.")
+    expect send("ann", "help").starts_with("join NAME [TOWN]")
+    gather(["ann"])
+    expect send("ann", "rules").contains("A cover holds as many units as it weighs.")
+    expect send("ann", "help").starts_with("join NAME [TOWN]")
+  })
+}
+
+test "talk reaches the player's own town, at a limited pace" with scenarios {
+  with_server(() => {
+    gather(["ann", "bob"])
+    gather(["cat"], "elsewhere")
+    expect send("ann", "say I'm Dry!") == "<ann> I'm Dry!\n"
+    expect receive("bob") == "<ann> I'm Dry!\n"
+    expect receive("cat") == ""
+
+    wait(10s)
+    expect send("ann", "say hey\n".repeat(20)).count("too fast") == 15
+    expect receive("bob") == "<ann> hey\n".repeat(5)
+  })
+}
+
+test "a player who stops reading doesn't hold up the others" with scenarios {
+  with_server(() => {
+    _ = start_game(["ann", "bob", "cat"])
+    _ = write_bytes("cat", "rules\n".repeat(500), 0s)
+    _ = send("ann", "weigh hill")
+    expect send("bob", "weigh hill").contains("Your secret order")
+    wait(91s)
+    expect receive("bob").contains("Storm 1 breaks")
   })
 }
 

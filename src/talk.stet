@@ -3,6 +3,7 @@ import net
 import tasks
 import server/listener
 import ./command
+import ./guide
 import ./hall { Member }
 
 const max_line_size = 400
@@ -16,10 +17,8 @@ pub const options: listener.Options = listener.Options {
   memory_per_connection: 64 << 10,
 }
 
-const welcome = "Dancing Manhole Covers. Type: join NAME [TOWN]\n"
-
 pub fn handle_connection(edit connection: listener.Connection) {
-  connection.send(welcome)
+  connection.send(guide.welcome)
   if admit(edit connection) is some(member) { serve_member(edit connection, member) }
 }
 
@@ -41,6 +40,8 @@ fn admit(edit connection: listener.Connection) -> Member? {
         continue
       }
       :act(_) => connection.send("Join a town first: join NAME [TOWN]\n")
+      :help => connection.send(guide.help)
+      :rules => connection.send(guide.rules)
       :quit => {
         connection.send("Goodbye.\n")
         return none
@@ -69,6 +70,8 @@ fn serve_member(edit connection: listener.Connection, member: Member) {
     match typed {
       :join(_, _) => member.tell("You have already joined.\n")
       :act(action) => member.act(action)
+      :help => member.tell(guide.help)
+      :rules => member.tell(guide.rules)
       :quit => return connection.send("{member.take_outbox().text}Goodbye.\n")
     }
   }

@@ -1,4 +1,5 @@
 // A town is a group of players who play together, and what each of them has yet to be told.
+import rate_limit { Bucket, BucketLimit }
 import ./command { Action, Name }
 import ./drains { max_districts, min_districts }
 import ./game { Game, storms_per_game }
@@ -7,6 +8,9 @@ import ./screens
 // The pause after a storm gives players time to read the report. It also means that an order which
 // just misses one storm is refused, and isn't taken for the next.
 const pause = 10s
+
+// Without this, one player's talk could scroll the drains off the others' screens.
+const talk_limit = BucketLimit { n: 1, per: 2s, burst: 5 }
 
 const max_outbox_size = 16 << 10  // A player who falls further behind than this is disconnected.
 
@@ -19,7 +23,7 @@ fn Outbox.add(edit self, text: Str) {
   @text.add(if @is_last { "You fell too far behind.\n" } else { text })
 }
 
-type Player { name: Name, outbox: Outbox = Outbox {} }
+type Player { name: Name, talk: Bucket, outbox: Outbox = Outbox {} }
 
 pub type Town {
   time_to_order: Duration,
@@ -44,7 +48,7 @@ pub fn Town.join(edit self, name: Name) fails Refusal {
   if @game is not none { fail Refusal.game_under_way }
   if @players.size >= max_districts { fail Refusal.town_full }
   if @players.any(player => player.name == name) { fail Refusal.name_taken }
-  @players.push(Player { name })
+  @players.push(Player { name, talk: Bucket.full(talk_limit, Clock.monotonic()) })
   @tell_everyone("{name} has joined. {@roll_call()}\n")
 }
 
@@ -58,6 +62,7 @@ pub fn Town.act(edit self, name: Name, action: Action) {
   match action {
     :start => @start(name)
     :order(verb, target) => @give_order(name, verb, target)
+    :say(message) => @say(name, message)
     :look => @tell(name, @situation(name))
   }
 }
@@ -68,6 +73,13 @@ pub fn Town.is_due(self, now: MonotonicTime) -> Bool { @deadline is some(due) an
 pub fn Town.keep_time(edit self) {
   if not @is_due(Clock.monotonic()) { return }
   if @running_game().is_planning() { @break_storm() } else { @forecast_storm() }
+}
+
+fn Town.say(edit self, name: Name, message: Str) {
+  match @player(name).talk.try_take(talk_limit, Clock.monotonic()) {
+    :allowed => @tell_everyone("<{name}> {message}\n")
+    :wait(_) => @tell(name, "You're talking too fast, so that wasn't sent.\n")
+  }
 }
 
 fn Town.start(edit self, name: Name) {
