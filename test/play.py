@@ -1,0 +1,155 @@
+#!/usr/bin/env python3
+"""Plays whole games in many towns at once against the built server, over real sockets.
+
+The players know only what they read. They work each storm out for themselves, by the text of the
+`rules` command, and compare that with the server's report.
+"""
+import asyncio
+import os
+import random
+import re
+import subprocess
+
+PORT = int(os.environ["PORT"])
+TOWNS = 90
+DISTRICTS = ["alder", "birch", "cedar", "daisy", "elder"]
+
+
+class Player:
+    async def join(self, name, town):
+        self.name = name
+        self.reader, self.writer = await asyncio.open_connection("127.0.0.1", PORT)
+        self.send(f"join {name} {town}")
+        await self.read_until("has joined")
+        return self
+
+    def send(self, line):
+        self.writer.write(f"{line}\r\n".encode())
+
+    async def read_until(self, marker):
+        text = ""
+        while marker not in text:
+            line = await asyncio.wait_for(self.reader.readline(), 60)
+            assert line, f"the connection closed after: {text}"
+            text += line.decode()
+        return text
+
+
+class Storm:
+    """Streets are named as in ("alder", "hill"), and mains as in ("alder", "birch")."""
+
+    def __init__(self, districts, briefings):
+        self.districts = districts
+        self.water, self.cover, self.main, self.outfall = {}, {}, {}, {}
+        for own, text in zip(districts, briefings):
+            [forecast] = re.findall(r"forecast: (\d+) units on \w+ Hill, (\d+) on", text)
+            self.water[own, "hill"], self.water[own, "quay"] = map(int, forecast)
+            for street, weight in re.findall(r"your (\w+)'s cover: (\d+)", text):
+                self.cover[own, street] = int(weight)
+            for quay, capacity in re.findall(r"clear (\w+) +main to .*: (\d+)", text):
+                self.main[own, quay] = int(capacity)
+            self.outfall[own] = int(re.search(r"to the river: (\d+)", text)[1])
+        self.rain = sum(self.water.values())
+
+    def carry_out(self, orders):
+        closed = []
+        for own, order in zip(self.districts, orders):
+            verb, target = order.split()
+            if verb == "weigh":
+                self.cover[own, target] += 2
+            elif verb == "close":
+                closed.append((target, own))
+            elif target == "outfall":
+                self.outfall[own] = 10
+            else:
+                self.main[own, target] = 8
+        self.main.update({main: 0 for main in closed})
+
+    def run(self):
+        water, cover = self.water, self.cover
+        carried = {main: 0 for main in self.main}
+        seat = self.districts.index
+        length = lambda main: (seat(main[1]) - seat(main[0])) % len(self.districts)
+        before = None
+        while before != carried:
+            before = dict(carried)
+            for own in self.districts:
+                mains = [main for main in self.main if main[0] == own]
+                while water[own, "hill"] and (ways := [m for m in mains if carried[m] < self.main[m]]):
+                    main = min(ways, key=lambda m: (carried[m], length(m)))
+                    carried[main] += 1
+                    water[own, "hill"] -= 1
+                    water[main[1], "quay"] += 1
+            for own in self.districts:
+                quay = own, "quay"
+                out = min(water[quay], self.outfall[own])
+                self.outfall[own] -= out
+                water[quay] -= out
+                mains = [m for m in self.main if m[1] == own and cover[m[0], "hill"] < cover[quay]]
+                while water[quay] > cover[quay] and (ways := [m for m in mains if carried[m]]):
+                    main = min(ways, key=lambda m: (cover[m[0], "hill"], -carried[m], length(m)))
+                    carried[main] -= 1
+                    self.main[main] = 0
+                    water[quay] -= 1
+                    water[main[0], "hill"] += 1
+                    before = None
+        return {street: water[street] - cover[street] for street in water if water[street] > cover[street]}
+
+
+def check_report(report, storm, flooded, orders, floods, points):
+    streets = re.findall(r"(\w+) (hill|quay) (\d+)[,.]", report.lower())
+    assert {(district, street): int(units) for district, street, units in streets} == flooded, report
+
+    rows = re.findall(r"^\w+ +\w+ +\d+\+\d+ +(\w+ \w+) +(\d+) +(\d+)$", report, re.M)
+    assert rows == [(o, str(f), str(p)) for o, f, p in zip(orders, floods, points)], report
+
+    ledger = re.search(r"Rain (\d+) = (\d+) in the pipes \+ (\d+) on the streets \+ (\d+) in", report)
+    rain, pipes, on_streets, river = map(int, ledger.groups())
+    assert rain == storm.rain == pipes + on_streets + river, report
+    assert on_streets == sum(floods) and pipes + on_streets == sum(storm.water.values()), report
+
+
+async def play(town, size):
+    players = [await Player().join(f"p{seat}", town) for seat in range(size)]
+    districts = DISTRICTS[:size]
+    points, totals = [0] * size, [0] * size
+    players[-1].send("start")
+    for _ in range(5):
+        briefings = [await player.read_until("The storm breaks in") for player in players]
+        orders = [random.choice(re.findall(r"^  (\w+ [a-z]+)  .*->", text, re.M)) for text in briefings]
+        for player, order in zip(players, orders):
+            player.send(order)
+
+        storm = Storm(districts, briefings)
+        storm.carry_out(orders)
+        flooded = storm.run()
+        floods = [sum(units for (at, _), units in flooded.items() if at == own) for own in districts]
+        points = [had + (flood == min(floods)) for had, flood in zip(points, floods)]
+        totals = [had + flood for had, flood in zip(totals, floods)]
+        for player in players:
+            check_report(await player.read_until("Driest:"), storm, flooded, orders, floods, points)
+
+    ranks = [(-point, total) for point, total in zip(points, totals)]
+    winners = [player.name for player, rank in zip(players, ranks) if rank == min(ranks)]
+    for player in players:
+        assert re.findall(r"\((\w+)\)", await player.read_until("The game goes to")) == winners
+        player.send("quit")
+        await player.read_until("Goodbye.")
+        player.writer.close()
+
+
+async def play_everywhere():
+    await asyncio.gather(*(play(f"town{town}", 3 + town % 3) for town in range(TOWNS)))
+
+
+command = [os.environ["PROGRAM"], "--listen", f"127.0.0.1:{PORT}"]
+assert subprocess.run(command + ["--seconds", "0"], capture_output=True, timeout=10).returncode == 2
+
+server = subprocess.Popen(command, stdout=subprocess.PIPE)
+try:
+    assert server.stdout.readline().startswith(b"listening on")
+    asyncio.run(play_everywhere())
+    server.terminate()
+    assert server.wait(10) == 0
+finally:
+    server.kill()
