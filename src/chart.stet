@@ -14,10 +14,10 @@ pub fn before_storm(town: [Drains], viewer: Seat) -> Text {
     outfall: "{drains.outfall}",
   })
 
-  draw(labels, viewer)
+  draw(labels, viewer, "(pipes show what they can carry)")
 }
 
-// The town after a storm, with what each pipe did carry, and an X for a closed gate.
+// The town after a storm, with what each pipe did carry.
 pub fn after_storm(report: Report, viewer: Seat) -> Text {
   labels = List.filled_by(report.town.size, seat => {
     drains = report.town[seat]
@@ -29,11 +29,12 @@ pub fn after_storm(report: Report, viewer: Seat) -> Text {
         is_closed = orders.is_gate_closed(report.orders, seat, branch)
         if is_closed { "X" } else { "{outcome.mains[branch]}" }
       }),
+      has_backed_up: outcome.has_backed_up,
       outfall: "{outcome.outfall}",
     }
   })
 
-  draw(labels, viewer)
+  draw(labels, viewer, "(pipes show what they carried; X closed gate, ^ backed up)")
 }
 
 fn describe(manhole: Manhole) -> Text {
@@ -41,23 +42,32 @@ fn describe(manhole: Manhole) -> Text {
 }
 
 // What's written for one district. `hill` and `quay` are the lines under the street's name.
-data Labels { hill: List<Text>, quay: List<Text>, mains: List<Text>, outfall: Text }
+data Labels {
+  hill: List<Text>,
+  quay: List<Text>,
+  mains: List<Text>,
+  has_backed_up: [Bool; 2] = [false, false],
+  outfall: Text,
+}
 
 const column_width = 12
 const first_quay_x = 7
 const first_hill_x = first_quay_x + column_width / 2
 
 // Each district's hill has a column, with the quay at the foot of its west main.
-fn draw(town: [Labels], viewer: Seat) -> Text {
+fn draw(town: [Labels], viewer: Seat, legend: Str) -> Text {
   var rows = List<Text>()
   for hill, labels in town {
     quay = below(hill, 0, town.size)
     hill_x = first_hill_x + column_width * hill
     quay_x = first_quay_x + column_width * hill
 
+    west = if labels.has_backed_up[0] { "^" } else { "/" }
+    east = if labels.has_backed_up[1] { "^" } else { "\\" }
+    mains = ["{west}   {east}", "{labels.mains[0]}     {labels.mains[1]}", "{west}       {east}"]
+
     var y = stack(edit rows, hill_x, 0, [street(hill, "Hill", viewer)] + labels.hill)
-    _ = stack(edit rows, hill_x, y, ["/   \\", "{labels.mains[0]}     {labels.mains[1]}"])
-    y = stack(edit rows, hill_x, y + 2, ["/       \\"])
+    y = stack(edit rows, hill_x, y, mains)
     y = stack(edit rows, quay_x, y, [street(quay, "Quay", viewer)] + town[quay].quay)
     _ = stack(edit rows, quay_x, y, ["|", town[quay].outfall])
   }
@@ -67,7 +77,7 @@ fn draw(town: [Labels], viewer: Seat) -> Text {
   _ = stack(edit rows, first_quay_x + column_width * town.size, quay_names_y, [wrapped])
 
   bank = "~".repeat(column_width * town.size / 2 - 4)
-  "{rows.join("\n")}\n  {bank} river {bank}\n"
+  "{rows.join("\n")}\n  {bank} river {bank}\n  {legend}\n"
 }
 
 fn street(seat: Seat, kind: Str, viewer: Seat) -> Text {

@@ -20,6 +20,7 @@ test "the chart before a storm has each pipe's capacity" {
     `       |           |           |`,
     `       5           6           4`,
     `  ~~~~~~~~~~~~~~ river ~~~~~~~~~~~~~~`,
+    `  (pipes show what they can carry)`,
   ]
 }
 
@@ -39,5 +40,17 @@ test "the chart after a storm has the flows, the floods and the closed gates" {
     `       |           |           |`,
     `       5           6           4`,
     `  ~~~~~~~~~~~~~~ river ~~~~~~~~~~~~~~`,
+    `  (pipes show what they carried; X closed gate, ^ backed up)`,
+  ]
+}
+
+test "a main that backed up is drawn with arrows" {
+  dry = Rain { hill: 0, quay: 0 }
+  plans =
+    Plans(Forecast { town, rain: [Rain { hill: 5, quay: 0 }, Rain { hill: 0, quay: 8 }, dry] })
+  expect after_storm(plans.break_storm(), 0).lines()[3..6] == [
+    `           ^   \       /   \       /   \`,
+    `          1     3     0     0     0     0`,
+    `         ^       \   /       \   /       \`,
   ]
 }

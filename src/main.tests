@@ -93,7 +93,7 @@ test "an order is secret, and can be changed until the storm breaks" with scenar
     expect send("ann", "look").contains("> close cedar")
 
     expect receive("bob") == "ann has given an order. Waiting for bob, cat.\n"
-    expect send("bob", "look").lines().first_items(20) == before.lines().first_items(20)
+    expect send("bob", "look").lines().first_items(21) == before.lines().first_items(21)
 
     _ = send("bob", "weigh hill")
     report = send("cat", "weigh quay")

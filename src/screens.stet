@@ -74,7 +74,7 @@ fn flooded_streets(report: Report) -> Text {
   }
 
   if streets.is_empty() { return "Not one cover danced.\n" }
-  "Covers danced! Flooded: {streets.chunks(4).map(row => row.join(", ")).join(",\n  ")}.\n"
+  "Covers danced! Flooded: {streets.chunks(3).map(row => row.join(", ")).join(",\n  ")}.\n"
 }
 
 fn ledger(report: Report) -> Text {

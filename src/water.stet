@@ -16,7 +16,13 @@ pub fn Manhole.backed_up(self) -> Int { @in_pipes + @on_street }
 pub fn Manhole.has_lifted(self) -> Bool { @on_street > 0 }
 
 // Where one district's water ended up, and what its pipes carried.
-pub data Outcome { hill: Manhole, quay: Manhole, mains: [Int; 2], outfall: Int }
+pub data Outcome {
+  hill: Manhole,
+  quay: Manhole,
+  mains: [Int; 2],
+  has_backed_up: [Bool; 2],
+  outfall: Int,
+}
 
 pub fn Outcome.flooded(self) -> Int { @hill.on_street + @quay.on_street }
 
@@ -297,6 +303,7 @@ fn Storm.outcome(self, seat: Seat) -> Outcome {
     hill: lift_cover(@hill_water(seat), @town[seat].hill_cover),
     quay: lift_cover(@quay_water(seat), @town[seat].quay_cover),
     mains: @flows[seat].mains,
+    has_backed_up: @flows[seat].has_backed_up,
     outfall: @flows[seat].outfall,
   }
 }

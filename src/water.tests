@@ -58,7 +58,7 @@ test "water that backs up tries the hill's other main" {
   var town = plain_town()
   town[0].hill_cover = 1
   outcomes = run_storm(town, [Rain { hill: 4, quay: 0 }, Rain { hill: 0, quay: 8 }, dry])
-  expect outcomes[0].mains == [0, 4]
+  expect outcomes[0].mains == [0, 4] and outcomes[0].has_backed_up == [true, false]
   expect floods(outcomes) == [0, 0, 0]
 }
 
