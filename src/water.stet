@@ -30,6 +30,7 @@ pub fn Outcome.flooded(self) -> Int { @hill.on_street + @quay.on_street }
 pub fn run_storm(town: [Drains], rain: [Rain]) -> List<Outcome> {
   require min_districts <= town.size <= max_districts and rain.size == town.size
   claim terminates
+  claim never panics
   claim result.size == town.size
   claim accounts_for(result, rain)
   claim every seat in 0..town.size { is_balanced(result, rain, seat) }
@@ -94,11 +95,13 @@ spec fn is_within_capacity(outcome: Outcome, drains: Drains) -> Bool {
     and 0 <= outcome.outfall <= drains.outfall
 }
 
-// A street floods exactly when the water backed up beneath its cover exceeds the cover's weight.
+// A street floods exactly when the water backed up beneath its cover exceeds the cover's weight,
+// and by just the excess.
 spec fn obeys_weight(manhole: Manhole, weight: Int) -> Bool {
   0 <= manhole.in_pipes <= weight
     and manhole.on_street >= 0
     and (manhole.on_street > 0) == (standing(manhole) > weight)
+    and (manhole.on_street == 0 or manhole.in_pipes == weight)
 }
 
 // Water stands at a quay only if its outfall is full. It stands on a hill only if each main is
