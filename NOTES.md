@@ -13,4 +13,21 @@
 4. Water backs up only behind full pipes, and reaches a lighter cover before it lifts a heavier one.
 5. Nobody sees my forecast or my order until the storm has broken.
 6. The driest district scores, and no wetter one does.
-7. Nobody can hold up my game by going quiet or leaving.
+7. Nobody can hold a storm past its deadline by going quiet or leaving.
+
+## Other rules
+- Districts are given out in the order that players joined: Alder, Birch, Cedar, Daisy and Elder.
+- Each storm deals covers of 1 to 4, mains of 2 to 5 and outfalls of 4 to 6. A district gets 16 to 18 units of rain, of which 7 to 15 fall on its hill. No order lasts beyond its storm.
+- Clearing makes a main 8 or an outfall 10, and weighing adds 2 to a cover. A closed gate beats a cleared main.
+- A cover holds as many units as it weighs, and they count as being in the pipes.
+- A hill's odd unit goes down its west main. Water backs up only to a strictly lighter cover, and between equal ones it takes the fuller main. What a main carried is counted after what backed up it.
+- An order can be changed until the storm breaks. The others hear that you've given one, but not that you've changed it. All rain and orders are shown afterward.
+- A storm breaks when everyone who is still connected has given an order, or at its deadline. A district with no order does nothing.
+- There's a pause of 10 seconds between storms, in which orders are refused.
+- The most points win, and then the least flooding in all. Districts that are equal in both share the win.
+- Nobody can join or rejoin a game that has begun. The district of a player who leaves keeps its order for that storm, and can still score and win.
+- After a game, the players stay in their town and can start another. A town goes when its last player does.
+- A player's or a town's name is 1 to 12 ASCII letters or digits, and capitals make no difference. Anyone who knows a town's name can join it.
+- `say` allows five messages at once and then one every 2 seconds, with no control characters.
+- A line may have 400 bytes. A longer one is skipped, or ends the connection of someone who hasn't joined.
+- A connection ends after 10 minutes of silence before joining, or 2 hours after. It also ends if its player stops reading.
