@@ -8,11 +8,26 @@ pub data Forecast { town: List<Drains>, rain: List<Rain> }
 
 pub fn deal(size: TownSize) -> Forecast {
   claim result.town.size == size
+  claim every drains in result.town { are_fair_drains(drains) }
+  claim every rain in result.rain { is_fair_rain(rain) }
 
   Forecast {
     town: List.filled_by(size, _ => deal_drains()),
     rain: List.filled_by(size, _ => deal_rain()),
   }
+}
+
+// These two have the ranges that NOTES.md promises.
+pub spec fn are_fair_drains(drains: Drains) -> Bool {
+  1 <= drains.hill_cover <= 4
+    and 1 <= drains.quay_cover <= 4
+    and 2 <= drains.mains[0] <= 5
+    and 2 <= drains.mains[1] <= 5
+    and 4 <= drains.outfall <= 6
+}
+
+pub spec fn is_fair_rain(rain: Rain) -> Bool {
+  16 <= rain.hill + rain.quay <= 18 and 7 <= rain.hill <= 15
 }
 
 fn deal_drains() -> Drains {
