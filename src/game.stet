@@ -56,6 +56,8 @@ pub fn Game.give_order(edit self, player: Str, verb: Str, target: Str) -> Text f
 }
 
 pub fn Game.break_storm(edit self) -> Report {
+  claim old @plans is some(planned) and planned.is_played_out_in(result)
+
   // A district gains a point if no other had less on its streets, and otherwise gains nothing.
   claim every seat in 0..@totals.size {
     floods = result.floods()

@@ -29,6 +29,7 @@ pub fn is_gate_closed(orders: [Order?], hill: Seat, branch: Branch) -> Bool {
 // Carries out each district's order, if it gave one. They all take effect at once.
 pub fn carry_out(town: [Drains], orders: [Order?]) -> List<Drains> {
   require min_districts <= town.size <= max_districts and orders.size == town.size
+  claim are_carried_out(town, orders, result)
 
   List.filled_by(town.size, seat => {
     drains = town[seat]
@@ -40,6 +41,21 @@ pub fn carry_out(town: [Drains], orders: [Order?]) -> List<Drains> {
       outfall: if order == :clear_outfall { clear_outfall_capacity } else { drains.outfall },
     }
   })
+}
+
+// Each order has done just what NOTES.md says, and nothing else has changed.
+pub spec fn are_carried_out(before: [Drains], orders: [Order?], after: [Drains]) -> Bool {
+  after.size == before.size and every seat in 0..before.size {
+    (was, now, order) = (before[seat], after[seat], orders[seat])
+    now.hill_cover == was.hill_cover + (if order is some(:weigh_hill) { 2 } else { 0 })
+      and now.quay_cover == was.quay_cover + (if order is some(:weigh_quay) { 2 } else { 0 })
+      and now.outfall == (if order is some(:clear_outfall) { 10 } else { was.outfall })
+      and every branch in 0..2 {
+        is_closed = orders[below(seat, branch, before.size)] == :close_gate(branch)
+        is_cleared = order == :clear_main(branch)
+        now.mains[branch] == if is_closed { 0 } else if is_cleared { 8 } else { was.mains[branch] }
+      }
+  }
 }
 
 // A closed gate stops even a main that has been cleared.

@@ -1,6 +1,6 @@
 // The secrets of a storm that hasn't broken yet: each district's rain and order. They leave this
 // module in two ways only, as one player's `View` or in the `Report` once the storm breaks.
-import ./drains { Drains, Rain, Seat }
+import ./drains { Drains, Rain, Seat, max_districts, min_districts }
 import ./orders { Order }
 import ./water { Outcome }
 import ./weather { Forecast }
@@ -39,13 +39,25 @@ pub proof fn view_keeps_secrets(a: Plans, b: Plans, seat: Seat) {
   claim a.view(seat) == b.view(seat)
 }
 
-// All that happened in a storm. `town` is the drains after the orders.
-pub data Report {
-  town: List<Drains>,
-  rain: List<Rain>,
-  orders: List<Order?>,
-  outcomes: List<Outcome>,
+// All that happened in a storm. `town` is the drains after the orders. Players are shown these
+// fields side by side, so the rules of the water have to hold among them.
+pub type Report {
+  pub readonly town: List<Drains>,
+  pub readonly rain: List<Rain>,
+  pub readonly orders: List<Order?>,
+  pub readonly outcomes: List<Outcome>,
 }
+  claim min_districts <= @town.size <= max_districts
+  claim @rain.size == @town.size and @orders.size == @town.size and @outcomes.size == @town.size
+  claim water.accounts_for(@outcomes, @rain)
+  claim every seat in 0..@town.size {
+    water.is_balanced(@outcomes, @rain, seat)
+      and water.is_within_capacity(@outcomes[seat], @town[seat])
+      and water.obeys_weight(@outcomes[seat].hill, @town[seat].hill_cover)
+      and water.obeys_weight(@outcomes[seat].quay, @town[seat].quay_cover)
+      and water.backs_up_behind_full_pipes(@outcomes, @town, seat)
+      and water.spares_heavier_cover(@outcomes, @town, seat)
+  }
 
 // The units on each district's streets.
 pub fn Report.floods(self) -> List<Int> {
@@ -57,8 +69,15 @@ pub fn Report.floods(self) -> List<Int> {
   @outcomes.map(outcome => outcome.flooded())
 }
 
+// The report is of this forecast's rain, on its drains as these orders left them.
+pub spec fn Plans.is_played_out_in(self, report: Report) -> Bool {
+  report.rain == @forecast.rain
+    and report.orders == @orders
+    and orders.are_carried_out(@forecast.town, @orders, report.town)
+}
+
 pub fn Plans.break_storm(self) -> Report {
-  claim result.rain == @forecast.rain and result.orders == @orders
+  claim @is_played_out_in(result)
   claim water.accounts_for(result.outcomes, @forecast.rain)
 
   // Nothing gets through a gate that a player closed.

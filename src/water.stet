@@ -69,7 +69,7 @@ pub spec fn accounts_for(outcomes: [Outcome], rain: [Rain]) -> Bool {
 spec fn standing(manhole: Manhole) -> Int { manhole.in_pipes + manhole.on_street }
 
 // Water moves only by the pipes: what reached each manhole either left by one or is still there.
-spec fn is_balanced(outcomes: [Outcome], rain: [Rain], seat: Seat) -> Bool {
+pub spec fn is_balanced(outcomes: [Outcome], rain: [Rain], seat: Seat) -> Bool {
   here = outcomes[seat]
   inflow = outcomes[above(seat, 0, outcomes.size)].mains[0]
     + outcomes[above(seat, 1, outcomes.size)].mains[1]
@@ -89,7 +89,7 @@ proof fn balances_add_up(outcomes: [Outcome], rain: [Rain]) {
   prove if outcomes.size > 4 { is_balanced(outcomes, rain, 4) }
 }
 
-spec fn is_within_capacity(outcome: Outcome, drains: Drains) -> Bool {
+pub spec fn is_within_capacity(outcome: Outcome, drains: Drains) -> Bool {
   0 <= outcome.mains[0] <= drains.mains[0]
     and 0 <= outcome.mains[1] <= drains.mains[1]
     and 0 <= outcome.outfall <= drains.outfall
@@ -97,7 +97,7 @@ spec fn is_within_capacity(outcome: Outcome, drains: Drains) -> Bool {
 
 // A street floods exactly when the water backed up beneath its cover exceeds the cover's weight,
 // and by just the excess.
-spec fn obeys_weight(manhole: Manhole, weight: Int) -> Bool {
+pub spec fn obeys_weight(manhole: Manhole, weight: Int) -> Bool {
   0 <= manhole.in_pipes <= weight
     and manhole.on_street >= 0
     and (manhole.on_street > 0) == (standing(manhole) > weight)
@@ -106,7 +106,7 @@ spec fn obeys_weight(manhole: Manhole, weight: Int) -> Bool {
 
 // Water stands at a quay only if its outfall is full. It stands on a hill only if each main is
 // full, or runs to a quay that's filled to its cover.
-spec fn backs_up_behind_full_pipes(outcomes: [Outcome], town: [Drains], seat: Seat) -> Bool {
+pub spec fn backs_up_behind_full_pipes(outcomes: [Outcome], town: [Drains], seat: Seat) -> Bool {
   here = outcomes[seat]
   (standing(here.quay) == 0 or here.outfall == town[seat].outfall) and every branch in 0..2 {
     quay = below(seat, branch, town.size)
@@ -117,7 +117,7 @@ spec fn backs_up_behind_full_pipes(outcomes: [Outcome], town: [Drains], seat: Se
 }
 
 // A quay floods only when every hill above it with a lighter cover has had all its water back.
-spec fn spares_heavier_cover(outcomes: [Outcome], town: [Drains], quay: Seat) -> Bool {
+pub spec fn spares_heavier_cover(outcomes: [Outcome], town: [Drains], quay: Seat) -> Bool {
   every branch in 0..2 {
     hill = above(quay, branch, town.size)
     if outcomes[quay].quay.on_street > 0 and town[hill].hill_cover < town[quay].quay_cover {
