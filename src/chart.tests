@@ -54,3 +54,13 @@ test "a main that backed up is drawn with arrows" {
     `         ^       \   /       \   /       \`,
   ]
 }
+
+test "a cover that was weighed down is drawn with its new weight" {
+  var plans = Plans(Forecast { town, rain: List.filled(3, Rain { hill: 0, quay: 8 }) })
+  plans.give(0, :weigh_quay)
+  expect after_storm(plans.break_storm(), 0).lines()[6..9] == [
+    `  Birch Quay  Cedar Quay  ALDER QUAY    (Birch)`,
+    `    cover 4     cover 1     cover 4`,
+    `    holds 3    ~FLOOD 1~    holds 4`,
+  ]
+}
