@@ -57,6 +57,7 @@ pub type Report {
       and water.obeys_weight(@outcomes[seat].quay, @town[seat].quay_cover)
       and water.backs_up_behind_full_pipes(@outcomes, @town, seat)
       and water.spares_heavier_cover(@outcomes, @town, seat)
+      and water.backs_up_to_lightest(@outcomes, @town, seat)
   }
 
 // The units on each district's streets.

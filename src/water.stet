@@ -42,6 +42,7 @@ pub fn run_storm(town: [Drains], rain: [Rain]) -> List<Outcome> {
 
   claim every seat in 0..town.size { backs_up_behind_full_pipes(result, town, seat) }
   claim every seat in 0..town.size { spares_heavier_cover(result, town, seat) }
+  claim every seat in 0..town.size { backs_up_to_lightest(result, town, seat) }
 
   var storm = Storm { town, rain, flows: List.filled(town.size, Flow {}) }
 
@@ -126,6 +127,21 @@ pub spec fn spares_heavier_cover(outcomes: [Outcome], town: [Drains], quay: Seat
   }
 }
 
+// A main backs up only from a quay that's filled to its cover, and only to a lighter cover. If the
+// other hill above that quay has a lighter one still, it has had all its water back.
+pub spec fn backs_up_to_lightest(outcomes: [Outcome], town: [Drains], quay: Seat) -> Bool {
+  every branch in 0..2 {
+    hill = above(quay, branch, town.size)
+    other = above(quay, 1 - branch, town.size)
+    if outcomes[hill].has_backed_up[branch] {
+      outcomes[quay].quay.in_pipes == town[quay].quay_cover
+        and town[hill].hill_cover < town[quay].quay_cover
+        and (town[hill].hill_cover <= town[other].hill_cover
+          or outcomes[other].mains[1 - branch] == 0)
+    }
+  }
+}
+
 fn lift_cover(backed_up: Int, weight: Int) -> Manhole {
   Manhole { in_pipes: min(backed_up, weight), on_street: max(backed_up - weight, 0) }
 }
@@ -138,6 +154,10 @@ type Storm { town: [Drains], rain: [Rain], flows: List<Flow> }
   claim min_districts <= @town.size <= max_districts
   claim @rain.size == @town.size and @flows.size == @town.size
   claim every seat in 0..@town.size { is_possible(@town, @rain, @flows, seat) }
+  claim every seat in 0..@town.size {
+    has_waited_its_turn(@town, @rain, @flows, seat, 0)
+      and has_waited_its_turn(@town, @rain, @flows, seat, 1)
+  }
 
 spec fn left_at_quay(rain: [Rain], flows: [Flow], quay: Seat) -> Int {
   rain[quay].quay
@@ -160,6 +180,25 @@ spec fn is_possible(town: [Drains], rain: [Rain], flows: [Flow], seat: Seat) -> 
     and flow.mains[0] + flow.mains[1] <= rain[seat].hill
     and left >= 0
     and (not has_backed_up or is_brimming)
+}
+
+// A main has backed up only to a lighter cover. If the other main is from a lighter one still, the
+// quay is filled to its cover without that main's water, which will all go back.
+spec fn has_waited_its_turn(
+  town: [Drains],
+  rain: [Rain],
+  flows: [Flow],
+  quay: Seat,
+  branch: Branch,
+) -> Bool {
+  hill = above(quay, branch, town.size)
+  other = above(quay, 1 - branch, town.size)
+  without_other = left_at_quay(rain, flows, quay) - flows[other].mains[1 - branch]
+  if flows[hill].has_backed_up[branch] {
+    town[hill].hill_cover < town[quay].quay_cover
+      and (town[hill].hill_cover <= town[other].hill_cover
+        or without_other >= town[quay].quay_cover)
+  }
 }
 
 // More than the number of moves that are still possible. A main fills and then empties, only once.
