@@ -15,6 +15,11 @@ pub type Game {
   pub readonly storm: Int = 0,
   plans: Plans? = none,
 }
+  claim @totals.size == @players.size
+
+  // Nobody changes district, and nothing but a storm changes the scores.
+  claim every method { @players == old @players }
+  claim every method except [break_storm] { @totals == old @totals }
 
 pub table Refusal | advice: Str {
   between_storms  | "Too late: that storm has broken. Wait for the next forecast."
@@ -23,6 +28,7 @@ pub table Refusal | advice: Str {
 
 pub fn Game.new(take players: List<Text>) -> Game {
   require min_districts <= players.size <= max_districts
+  claim every total in result.totals { total.points == 0 and total.flooded == 0 }
 
   Game { totals: List.filled(players.size, Score {}), players }
 }
@@ -63,6 +69,7 @@ pub fn Game.break_storm(edit self) -> Report {
     floods = result.floods()
     is_beaten = any other in 0..floods.size { floods[other] < floods[seat] }
     @totals[seat].points == (old @totals)[seat].points + if is_beaten { 0 } else { 1 }
+      and @totals[seat].flooded == (old @totals)[seat].flooded + floods[seat]
   }
 
   plans = @plans.take() else panic("a storm breaks only after its forecast")

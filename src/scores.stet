@@ -4,7 +4,11 @@
 pub data Score { points: Int = 0, flooded: Int = 0 }
 
 // `floods` is the units on each district's streets after one storm.
-pub fn is_driest(floods: [Int], seat: Int) -> Bool { floods.min() == floods[seat] }
+pub fn is_driest(floods: [Int], seat: Int) -> Bool {
+  claim result == every flood in floods { floods[seat] <= flood }
+
+  floods.min() == floods[seat]
+}
 
 pub fn after_storm(scores: [Score], floods: [Int]) -> List<Score> {
   require scores.size == floods.size
@@ -26,6 +30,12 @@ pub fn after_storm(scores: [Score], floods: [Int]) -> List<Score> {
 
 // The most points win, and then the least flooding. Districts that are equal in both share the win.
 pub fn is_winner(scores: [Score], seat: Int) -> Bool {
+  claim result == every other in scores { not is_ahead(other, scores[seat]) }
+
   own = scores[seat]
   scores.all(other => (other.points, own.flooded) <= (own.points, other.flooded))
+}
+
+spec fn is_ahead(score: Score, other: Score) -> Bool {
+  score.points > other.points or (score.points == other.points and score.flooded < other.flooded)
 }
