@@ -32,7 +32,7 @@ pub fn keep_time() {
 fn keep_time_in(town_name: Name) {
   shared_state.change(Shared, (hall, tx) => {
     edit town = hall.towns.get_to_edit(town_name) else return  // Its players may have just left.
-    town.keep_time()
+    town.keep_time(Clock.monotonic())
     tx.wake_all(news_of(town_name))
   })
 }
@@ -42,7 +42,7 @@ pub unique type Member { pub readonly name: Name, town: Name } cleanup leave(nam
 
 pub fn join(name: Name, town_name: Name) -> Member fails Refusal {
   shared_state.change(Shared, (hall, tx) => {
-    hall.towns.get_or_insert(town_name, Town(hall.time_to_order)).join(name)
+    hall.towns.get_or_insert(town_name, Town(hall.time_to_order)).join(name, Clock.monotonic())
     tx.wake_all(news_of(town_name))
   })
 
@@ -52,7 +52,7 @@ pub fn join(name: Name, town_name: Name) -> Member fails Refusal {
 fn leave(name: Name, town_name: Name) {
   shared_state.change(Shared, (hall, tx) => {
     edit town = hall.towns.at_to_edit(town_name)
-    town.leave(name)
+    town.leave(name, Clock.monotonic())
     if town.is_empty() { hall.towns.remove(town_name) }
     tx.wake_all(news_of(town_name))
   })
@@ -60,7 +60,7 @@ fn leave(name: Name, town_name: Name) {
 
 pub fn Member.act(self, action: Action) {
   shared_state.change(Shared, (hall, tx) => {
-    hall.towns.at_to_edit(@town).act(@name, action)
+    hall.towns.at_to_edit(@town).act(@name, action, Clock.monotonic())
     tx.wake_all(@news())
   })
 }

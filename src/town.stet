@@ -1,4 +1,5 @@
-// A town is a group of players who play together, and what each of them has yet to be told.
+// A town is a group of players who play together, and what each of them has yet to be told. Its
+// methods are given the time, so that claims can speak of it.
 import rate_limit { Bucket, BucketLimit }
 import ./command { Action, Name }
 import ./drains { max_districts, min_districts }
@@ -44,61 +45,61 @@ pub fn Town.new(time_to_order: Duration) -> Town { Town { time_to_order } }
 
 pub fn Town.is_empty(self) -> Bool { @players.is_empty() }
 
-pub fn Town.join(edit self, name: Name) fails Refusal {
+pub fn Town.join(edit self, name: Name, now: MonotonicTime) fails Refusal {
   if @game is not none { fail Refusal.game_under_way }
   if @players.size >= max_districts { fail Refusal.town_full }
   if @players.any(player => player.name == name) { fail Refusal.name_taken }
-  @players.push(Player { name, talk: Bucket.full(talk_limit, Clock.monotonic()) })
+  @players.push(Player { name, talk: Bucket.full(talk_limit, now) })
   @tell_everyone("{name} has joined. {@roll_call()}\n")
 }
 
-pub fn Town.leave(edit self, name: Name) {
+pub fn Town.leave(edit self, name: Name, now: MonotonicTime) {
   @players.retain(player => player.name != name)
   @tell_everyone("{name} has left. {@roll_call()}\n")
-  @break_storm_if_all_ordered()
+  @break_storm_if_all_ordered(now)
 }
 
-pub fn Town.act(edit self, name: Name, action: Action) {
+pub fn Town.act(edit self, name: Name, action: Action, now: MonotonicTime) {
   match action {
-    :start => @start(name)
-    :order(verb, target) => @give_order(name, verb, target)
-    :say(message) => @say(name, message)
-    :look => @tell(name, @situation(name))
+    :start => @start(name, now)
+    :order(verb, target) => @give_order(name, verb, target, now)
+    :say(message) => @say(name, message, now)
+    :look => @tell(name, @situation(name, now))
   }
 }
 
 pub fn Town.is_due(self, now: MonotonicTime) -> Bool { @deadline is some(due) and due <= now }
 
 // If the deadline has passed, this breaks the storm without the missing orders, or ends the pause.
-pub fn Town.keep_time(edit self) {
-  if not @is_due(Clock.monotonic()) { return }
-  if @running_game().is_planning() { @break_storm() } else { @forecast_storm() }
+pub fn Town.keep_time(edit self, now: MonotonicTime) {
+  if not @is_due(now) { return }
+  if @running_game().is_planning() { @break_storm(now) } else { @forecast_storm(now) }
 }
 
-fn Town.say(edit self, name: Name, message: Str) {
-  match @player(name).talk.try_take(talk_limit, Clock.monotonic()) {
+fn Town.say(edit self, name: Name, message: Str, now: MonotonicTime) {
+  match @player(name).talk.try_take(talk_limit, now) {
     :allowed => @tell_everyone("<{name}> {message}\n")
     :wait(_) => @tell(name, "You're talking too fast, so that wasn't sent.\n")
   }
 }
 
-fn Town.start(edit self, name: Name) {
+fn Town.start(edit self, name: Name, now: MonotonicTime) {
   if @game is not none { return @tell(name, "The game has already started.\n") }
   if @players.size < min_districts { return @tell(name, "{@roll_call()}\n") }
   @tell_everyone("{name} has started the game.\n")
   @game = Game(@names())
-  @deadline = Clock.monotonic()
-  @forecast_storm()
+  @deadline = now
+  @forecast_storm(now)
 }
 
-fn Town.forecast_storm(edit self) {
+fn Town.forecast_storm(edit self, now: MonotonicTime) {
   @running_game().forecast_storm()
-  @deadline = Clock.monotonic() + @time_to_order
-  for name in @names() { @tell(name, @situation(name)) }
+  @deadline = now + @time_to_order
+  for name in @names() { @tell(name, @situation(name, now)) }
 }
 
 // The others hear only that a player has given an order, and not if they change it.
-fn Town.give_order(edit self, name: Name, verb: Str, target: Str) {
+fn Town.give_order(edit self, name: Name, verb: Str, target: Str, now: MonotonicTime) {
   edit game = @game else return @tell(name, "The game hasn't started. {@roll_call()}\n")
   is_first = not game.has_ordered(name)
   wording = game.give_order(name, verb, target) catch refusal {
@@ -110,18 +111,18 @@ fn Town.give_order(edit self, name: Name, verb: Str, target: Str) {
     @tell_everyone("{name} has given an order. Waiting for {@yet_to_order().join(", ")}.\n")
   }
 
-  @break_storm_if_all_ordered()
+  @break_storm_if_all_ordered(now)
 }
 
 fn Town.yet_to_order(self) -> List<Text> {
   @names().filter(name => not @running_game().has_ordered(name))
 }
 
-fn Town.break_storm_if_all_ordered(edit self) {
-  if @game?.is_planning() == true and @yet_to_order().is_empty() { @break_storm() }
+fn Town.break_storm_if_all_ordered(edit self, now: MonotonicTime) {
+  if @game?.is_planning() == true and @yet_to_order().is_empty() { @break_storm(now) }
 }
 
-fn Town.break_storm(edit self) {
+fn Town.break_storm(edit self, now: MonotonicTime) {
   report = @running_game().break_storm()
   game = @running_game()
   for edit player in @players {
@@ -130,8 +131,8 @@ fn Town.break_storm(edit self) {
   }
 
   if game.is_over() { return @end_game() }
-  @deadline = Clock.monotonic() + pause
-  @tell_everyone("The next forecast comes in {@time_left()}.\n")
+  @deadline = now + pause
+  @tell_everyone("The next forecast comes in {@time_left(now)}.\n")
 }
 
 fn Town.end_game(edit self) {
@@ -142,22 +143,22 @@ fn Town.end_game(edit self) {
 }
 
 // What `look` shows.
-fn Town.situation(self, name: Name) -> Text {
+fn Town.situation(self, name: Name, now: MonotonicTime) -> Text {
   game = @game else return "{@roll_call()}\n"
   view = game.view(name) else {
     standings = screens.standings(game.players, game.totals)
-    return "{standings}The next forecast comes in {@time_left()}.\n"
+    return "{standings}The next forecast comes in {@time_left(now)}.\n"
   }
 
   "\n=== Storm {game.storm} of {storms_per_game} ===\n{screens.briefing(view, game.players)}"
-    + "The storm breaks in {@time_left()}, or when everyone has given an order.\n"
+    + "The storm breaks in {@time_left(now)}, or when everyone has given an order.\n"
 }
 
-fn Town.time_left(self) -> Text {
+fn Town.time_left(self, now: MonotonicTime) -> Text {
   due = @deadline else panic("a game has a deadline")
 
-  // The deadline may have passed since the last look at the clock.
-  max((due - Clock.monotonic()).ms(), 0).ceil_div(1000).with_noun("second", "seconds")
+  // The deadline may have passed since the last `keep_time`.
+  max((due - now).ms(), 0).ceil_div(1000).with_noun("second", "seconds")
 }
 
 fn Town.roll_call(self) -> Text {
