@@ -162,6 +162,34 @@ test "a storm breaks at its deadline, and a late order isn't taken for the next"
   })
 }
 
+test "nothing that a player does puts off the deadline" with scenarios {
+  with_server(() => {
+    _ = start_game(["ann", "bob", "cat", "dan"])
+    wait(60s)
+    for line in each(["weigh hill"], ["weigh hill", "clear b"], ["look", "say wait", "start"]) {
+      _ = send("bob", line)
+    }
+
+    if each(false, true) { close("dan") }
+    wait(28s)
+    expect not receive("ann").contains("breaks")
+    wait(2s)
+    expect receive("ann").contains("Storm 1 breaks")
+  })
+}
+
+test "each town has its own deadline, which --seconds sets" with scenarios {
+  scenarios.run(main, settings: ["--listen", "127.0.0.1:8090", "--seconds", "20"], () => {
+    _ = start_game(["ann", "bob", "cat"], "early")
+    wait(5s)
+    _ = start_game(["dan", "eve", "fay"], "late")
+    wait(15s)
+    expect receive("ann").contains("Storm 1 breaks") and receive("dan") == ""
+    wait(5s)
+    expect receive("dan").contains("Storm 1 breaks")
+  })
+}
+
 test "a game runs to its end with nobody giving orders" with scenarios {
   with_server(() => {
     _ = start_game(["ann", "bob", "cat"])

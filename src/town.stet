@@ -35,6 +35,25 @@ pub type Town {
   // A game never waits without a deadline.
   claim @game is none or @deadline is not none
 
+  // Once a storm is forecast, nothing but its breaking can replace it or move its deadline.
+  claim every pub method {
+    if (old self).coming_storm() is not none and @coming_storm() is not none {
+      @coming_storm() == (old self).coming_storm() and @deadline == old @deadline
+    }
+  }
+
+// The number of the storm that has been forecast and hasn't broken yet.
+spec fn Town.coming_storm(self) -> Int? {
+  if @game is some(game) and game.is_planning() { game.storm } else { none }
+}
+
+// If a storm has been forecast since `before`, its players have just the time to order.
+spec fn Town.allows_time_to_order(self, before: Town, now: MonotonicTime) -> Bool {
+  if before.coming_storm() is none and @coming_storm() is not none {
+    @deadline == now + before.time_to_order
+  }
+}
+
 pub table Refusal | advice: Str {
   name_taken      | "That name is taken."
   town_full       | "That town is full. Try another: join NAME TOWN"
@@ -60,6 +79,8 @@ pub fn Town.leave(edit self, name: Name, now: MonotonicTime) {
 }
 
 pub fn Town.act(edit self, name: Name, action: Action, now: MonotonicTime) {
+  claim @allows_time_to_order(old self, now)
+
   match action {
     :start => @start(name, now)
     :order(verb, target) => @give_order(name, verb, target, now)
@@ -72,6 +93,13 @@ pub fn Town.is_due(self, now: MonotonicTime) -> Bool { @deadline is some(due) an
 
 // If the deadline has passed, this breaks the storm without the missing orders, or ends the pause.
 pub fn Town.keep_time(edit self, now: MonotonicTime) {
+  claim @allows_time_to_order(old self, now)
+
+  // A storm breaks if its deadline has come, whatever its players have done, and otherwise waits.
+  claim if (old self).coming_storm() is not none {
+    old @deadline is some(due) and (@coming_storm() is none) == (now >= due)
+  }
+
   if not @is_due(now) { return }
   if @running_game().is_planning() { @break_storm(now) } else { @forecast_storm(now) }
 }
@@ -123,6 +151,10 @@ fn Town.break_storm_if_all_ordered(edit self, now: MonotonicTime) {
 }
 
 fn Town.break_storm(edit self, now: MonotonicTime) {
+  // This reveals the secrets, so nobody can bring it on while another still has time to order.
+  proved require (@deadline is some(due) and now >= due)
+    or (@game is some(planned) and every player in @players { planned.has_ordered(player.name) })
+
   report = @running_game().break_storm()
   game = @running_game()
   for edit player in @players {
