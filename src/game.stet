@@ -15,7 +15,7 @@ pub type Game {
   pub readonly storm: Int = 0,
   plans: Plans? = none,
 }
-  claim @totals.size == @players.size
+  claim min_districts <= @players.size <= max_districts and @totals.size == @players.size
 
   // Nobody changes district, and nothing but a storm changes the scores.
   claim every method { @players == old @players }
@@ -51,6 +51,34 @@ pub fn Game.forecast_storm(edit self) {
 pub fn Game.view(self, player: Str) -> View? { @plans?.view(@seat(player)) }
 
 pub fn Game.has_ordered(self, player: Str) -> Bool { @plans?.has_ordered(@seat(player)) == true }
+
+pub fn Game.yet_to_order(self, players: [Text]) -> List<Text> {
+  claim result == players.filter(player => not @has_order_from(player))
+
+  players.filter(player => not @has_ordered(player))
+}
+
+pub spec fn Game.has_order_from(self, player: Str) -> Bool {
+  @plans is some(plans)
+    and @players.find_where(name => name == player) is some(seat)
+    and plans.has_order_from(seat)
+}
+
+// Both are waiting for a storm, and they differ at most in other players' secrets.
+pub spec fn Game.looks_alike(self, other: Game, viewer: Str) -> Bool {
+  @players == other.players
+    and @totals == other.totals
+    and @storm == other.storm
+    and @plans is some(plans)
+    and other.plans is some(other_plans)
+    and plans.look_alike(other_plans, @players, viewer)
+}
+
+// Whether these words name one of this player's orders.
+pub spec fn Game.is_order(self, player: Str, verb: Str, target: Str) -> Bool {
+  @players.find_where(name => name == player) is some(seat)
+    and orders.find(verb, target, seat, @players.size) is not none
+}
 
 // Returns the order's full wording.
 pub fn Game.give_order(edit self, player: Str, verb: Str, target: Str) -> Text fails Refusal {

@@ -39,6 +39,22 @@ pub proof fn view_keeps_secrets(a: Plans, b: Plans, seat: Seat) {
   claim a.view(seat) == b.view(seat)
 }
 
+pub spec fn Plans.has_order_from(self, seat: Int) -> Bool {
+  0 <= seat < @orders.size and @orders[seat] is not none
+}
+
+// The two differ at most in the secrets of the districts that this player doesn't look after.
+pub spec fn Plans.look_alike(self, other: Plans, players: [Text], viewer: Str) -> Bool {
+  @forecast.town == other.forecast.town
+    and players.size == @orders.size
+    and every seat in 0..players.size {
+      (@orders[seat] is none) == (other.orders[seat] is none)
+        and if players[seat] == viewer {
+          @forecast.rain[seat] == other.forecast.rain[seat] and @orders[seat] == other.orders[seat]
+        }
+    }
+}
+
 // All that happened in a storm. `town` is the drains after the orders. Players are shown these
 // fields side by side, so the rules of the water have to hold among them.
 pub type Report {

@@ -1,5 +1,7 @@
 // A town is a group of players who play together, and what each of them has yet to be told. Its
 // methods are given the time, so that claims can speak of it.
+part secrets
+
 import rate_limit { Bucket, BucketLimit }
 import ./command { Action, Name }
 import ./drains { max_districts, min_districts }
@@ -32,6 +34,11 @@ pub type Town {
   game: Game? = none,
   deadline: MonotonicTime? = none,  // When the game next moves on by itself.
 }
+  // No two players have the same name.
+  claim every i in 0..@players.size {
+    every j in 0..i { @players[i].name != @players[j].name }
+  }
+
   // A game never waits without a deadline.
   claim @game is none or @deadline is not none
 
@@ -121,9 +128,14 @@ fn Town.start(edit self, name: Name, now: MonotonicTime) {
 }
 
 fn Town.forecast_storm(edit self, now: MonotonicTime) {
+  // Each player is sent their own briefing, and nothing else.
+  claim @players.size == (old @players).size
+  claim every at, was in old @players { is_told(was, @situation(was.name, now), @players[at]) }
+
   @running_game().forecast_storm()
   @deadline = now + @time_to_order
-  for name in @names() { @tell(name, @situation(name, now)) }
+  briefings = @players.map(player => @situation(player.name, now))
+  for at, edit player in @players { player.outbox.add(briefings[at]) }
 }
 
 // The others hear only that a player has given an order, and not if they change it.
@@ -142,11 +154,15 @@ fn Town.give_order(edit self, name: Name, verb: Str, target: Str, now: Monotonic
   @break_storm_if_all_ordered(now)
 }
 
-fn Town.yet_to_order(self) -> List<Text> {
-  @names().filter(name => not @running_game().has_ordered(name))
-}
+fn Town.yet_to_order(self) -> List<Text> { @running_game().yet_to_order(@names()) }
 
 fn Town.break_storm_if_all_ordered(edit self, now: MonotonicTime) {
+  claim if (old self).coming_storm() is not none and (old self).yet_to_order().is_empty() {
+    @coming_storm() is none
+  } else {
+    identical(self, old self)
+  }
+
   if @game?.is_planning() == true and @yet_to_order().is_empty() { @break_storm(now) }
 }
 
@@ -214,10 +230,34 @@ pub fn Town.take_outbox(edit self, name: Name) -> Outbox {
   replace(edit @player(name).outbox, Outbox {})
 }
 
-pub fn Town.tell(edit self, name: Name, text: Str) { @player(name).outbox.add(text) }
+pub fn Town.tell(edit self, name: Name, text: Str) {
+  claim @players.size == (old @players).size and @names() == (old self).names()
+  claim every at, was in old @players {
+    if was.name == name { is_told(was, text, @players[at]) } else { @players[at] == was }
+  }
+
+  @player(name).outbox.add(text)
+}
 
 fn Town.tell_everyone(edit self, text: Str) {
+  claim @players.size == (old @players).size and @names() == (old self).names()
+  claim every at, was in old @players { is_told(was, text, @players[at]) }
+
   for edit player in @players { player.outbox.add(text) }
+}
+
+// The text has been added to the player's outbox, if there was room, and that's all.
+spec fn is_told(before: Player, text: Str, after: Player) -> Bool {
+  (was, now) = (before.outbox, after.outbox)
+  after.name == before.name
+    and after.talk == before.talk
+    and if was.is_last {
+      now == was
+    } else if was.text.size + text.size > max_outbox_size {
+      now.is_last and now.text == was.text + "You fell too far behind.\n"
+    } else {
+      not now.is_last and now.text == was.text + text
+    }
 }
 
 fn Town.player(self, name: Name) -> edit Player {

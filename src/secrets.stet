@@ -1,0 +1,169 @@
+// Proves that what a player is told before a storm doesn't depend on anyone else's rain or order.
+// It runs two towns side by side, which differ in those secrets. Nothing calls this code.
+part of town
+
+// Both are waiting for a storm. They differ at most in the secrets of players other than the
+// viewer, and in what those players have been told.
+spec fn Town.looks_alike(self, other: Town, viewer: Name) -> Bool {
+  @game is some(game)
+    and other.game is some(other_game)
+    and game.looks_alike(other_game, viewer)
+    and @deadline == other.deadline
+    and players_look_alike(@players, other.players, viewer)
+}
+
+spec fn players_look_alike(a: [Player], b: [Player], viewer: Name) -> Bool {
+  a.size == b.size and every at in 0..a.size {
+    a[at].name == b[at].name
+      and a[at].talk == b[at].talk
+      and (a[at].name != viewer or a[at].outbox == b[at].outbox)
+  }
+}
+
+// The viewer still can't tell the towns apart, or else the storm has broken in both.
+spec fn are_secrets_kept(a: Town, b: Town, viewer: Name) -> Bool {
+  a.looks_alike(b, viewer) or (a.coming_storm() is none and b.coming_storm() is none)
+}
+
+pub proof fn briefing_keeps_secrets(a: Town, b: Town, viewer: Name, now: MonotonicTime) {
+  require a.looks_alike(b, viewer)
+
+  claim a.situation(viewer, now) == b.situation(viewer, now)
+}
+
+// The three functions below cover each way that the hall can change a town. Whatever any player
+// does, and however much time passes, the viewer is told the same in both.
+pub fn action_keeps_secrets(
+  edit a: Town,
+  edit b: Town,
+  viewer: Name,
+  actor: Name,
+  action: Action,
+  now: MonotonicTime,
+) -> ProofOnly<Bool> fails nothing {
+  proved require a.looks_alike(b, viewer)
+  claim result by { unfold Town.act }
+
+  if action is :order(verb, target) {
+    return order_keeps_secrets(edit a, edit b, viewer, actor, (verb, target), (verb, target), now)
+  }
+
+  proof briefing_keeps_secrets(a, b, viewer, now)
+  a.act(actor, action, now)
+  b.act(actor, action, now)
+  proof_only(a.looks_alike(b, viewer))
+}
+
+pub fn leaving_keeps_secrets(
+  edit a: Town,
+  edit b: Town,
+  viewer: Name,
+  leaver: Name,
+  now: MonotonicTime,
+) -> ProofOnly<Bool> fails nothing {
+  proved require a.looks_alike(b, viewer)
+  claim result
+
+  proof same_players_remain(a.players, b.players, viewer, leaver)
+  spec names = a.players.filter(player => player.name != leaver).map(player => "{player.name}")
+  prove names == b.players.filter(player => player.name != leaver).map(player => "{player.name}")
+  proof same_players_are_awaited(a.running_game(), b.running_game(), viewer, names)
+
+  a.leave(leaver, now)
+  b.leave(leaver, now)
+  proof_only(are_secrets_kept(a, b, viewer))
+}
+
+// The rest of a town's public methods that change it. Add a case for each new one.
+pub type Upkeep = join | keep_time | tell(Text) | take_outbox
+
+pub fn upkeep_keeps_secrets(
+  edit a: Town,
+  edit b: Town,
+  viewer: Name,
+  player: Name,
+  upkeep: Upkeep,
+  now: MonotonicTime,
+) -> ProofOnly<Bool> fails nothing {
+  proved require a.looks_alike(b, viewer)
+  claim result by { unfold Town.keep_time }
+
+  var is_same_reply = true
+  match upkeep {
+    :join => is_same_reply = try_to_join(edit a, player, now) == try_to_join(edit b, player, now)
+    :keep_time => {
+      a.keep_time(now)
+      b.keep_time(now)
+    }
+    :tell(text) => {
+      a.tell(player, text)
+      b.tell(player, text)
+    }
+    :take_outbox => {
+      is_same_reply = a.take_outbox(player) == b.take_outbox(player) or player != viewer
+    }
+  }
+
+  proof_only(are_secrets_kept(a, b, viewer) and is_same_reply)
+}
+
+fn try_to_join(edit town: Town, name: Name, now: MonotonicTime) -> Refusal? {
+  town.join(name, now) catch refusal { return refusal }
+  none
+}
+
+// The same holds if another player gives one order in one town, and any other order in the other.
+// Each order is a verb and a target, as typed.
+pub fn order_keeps_secrets(
+  edit a: Town,
+  edit b: Town,
+  viewer: Name,
+  actor: Name,
+  in_a: (Text, Text),
+  in_b: (Text, Text),
+  now: MonotonicTime,
+) -> ProofOnly<Bool> fails nothing {
+  proved require a.looks_alike(b, viewer)
+  proved require in_a == in_b
+    or (actor != viewer
+      and a.game is some(game)
+      and game.is_order(actor, in_a.0, in_a.1)
+      and game.is_order(actor, in_b.0, in_b.1))
+  claim result by {
+    unfold Town.act
+    unfold Town.give_order
+  }
+
+  // These copies stand for the games partway through `act`, where it lists who has yet to order.
+  var game_a = copy a.running_game(), game_b = copy b.running_game()
+  _ = game_a.give_order(actor, in_a.0, in_a.1) catch _ {}
+  _ = game_b.give_order(actor, in_b.0, in_b.1) catch _ {}
+  prove game_a.looks_alike(game_b, viewer)
+  prove a.names() == b.names()
+  proof same_players_are_awaited(game_a, game_b, viewer, a.names())
+
+  a.act(actor, :order(in_a.0, in_a.1), now)
+  b.act(actor, :order(in_b.0, in_b.1), now)
+  proof_only(are_secrets_kept(a, b, viewer))
+}
+
+proof fn same_players_remain(a: [Player], b: [Player], viewer: Name, leaver: Name) {
+  require players_look_alike(a, b, viewer)
+  claim players_look_alike(
+    a.filter(player => player.name != leaver),
+    b.filter(player => player.name != leaver),
+    viewer,
+  )
+
+  if a.size > 0 {
+    same_players_remain(a[..a.size - 1], b[..b.size - 1], viewer, leaver)
+  }
+}
+
+proof fn same_players_are_awaited(a: Game, b: Game, viewer: Name, names: [Text]) {
+  require a.looks_alike(b, viewer)
+  claim names.filter(name => not a.has_order_from(name))
+    == names.filter(name => not b.has_order_from(name))
+
+  filter_same(names, name => not a.has_order_from(name), name => not b.has_order_from(name))
+}
