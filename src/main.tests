@@ -101,6 +101,29 @@ test "an order is secret, and can be changed until the storm breaks" with scenar
   })
 }
 
+fn forecast_in(briefing: Str) -> Text {
+  briefing.lines().first_where(line => line.starts_with("Your secret forecast"))
+    else panic("a briefing has a forecast")
+}
+
+test "players keep their own district, forecast and order after another leaves" with scenarios {
+  with_server(() => {
+    briefings = start_game(["ann", "bob", "cat", "dan"])
+    _ = send("bob", "weigh hill")
+    _ = send("cat", "clear outfall")
+    close("bob")
+
+    cats = send("cat", "look")
+    expect forecast_in(cats) == forecast_in(briefings[2]) and cats.contains("> clear outfall")
+    dans = send("dan", "look")
+    expect forecast_in(dans) == forecast_in(briefings[3]) and not dans.contains("\n>")
+
+    wait(101s)
+    [report, briefing] = receive("cat").split_text("Storm 2 of 5").list() else panic("one storm")
+    expect report.contains("CEDAR HILL") and forecast_in(briefing).contains("on Cedar Hill")
+  })
+}
+
 test "orders that arrive at once break the storm once" with scenarios {
   with_server(() => {
     players = ["ann", "bob", "cat", "dan"]
