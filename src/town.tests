@@ -1,3 +1,4 @@
+import ./drains { Seat, TownSize, district_name }
 import ./orders
 
 test "a player who falls too far behind is cut off, and the others aren't" {
@@ -90,4 +91,117 @@ test "a player is told the same whatever rain the others have" {
   }
 
   expect hidden_changes == 6  // Each of the three others has a total, and a part on the hill.
+}
+
+type Pick = Int where 0 <= it < 7
+type Step = give(Seat, Pick) | all_give(Pick) | leave(Seat) | chatter(Seat) | wait(Pause)
+
+table Pause  | seconds: Int {
+  tick       | 1
+  short      | 9
+  middling   | 40
+  nearly_all | 89
+}
+
+// A game as NOTES.md describes it. `given` is each district's order, as it was typed.
+data Model {
+  is_here: List<Bool>,
+  given: List<Text?>,
+  storm: Int = 1,
+  has_broken: Bool = false,
+  seconds_left: Int = 90,
+}
+
+// What a player should hear about next.
+type Turn = nothing | report | forecast
+
+fn Model.move_on(edit self) -> Turn {
+  is_waiting = any seat in 0..@given.size { @is_here[seat] and @given[seat] is none }
+  if not @has_broken and (@seconds_left <= 0 or not is_waiting) {
+    self = Model { ..self, has_broken: true, seconds_left: 10 }
+    return :report
+  }
+
+  if @seconds_left > 0 { return :nothing }
+  self = Model { is_here: @is_here, given: List.filled(@given.size, none), storm: @storm + 1 }
+  :forecast
+}
+
+fn give(edit town: Town, edit model: Model, seat: Seat, pick: Pick, now: MonotonicTime) {
+  if model.is_here.get(seat) != true { return }
+  wording = orders.all[pick].wording(seat, model.given.size)
+  [verb, target] = wording.words().list() else panic("an order is two words")
+  if not model.has_broken { model.given[seat] = wording }
+  town.act(names[seat], :order(verb, target), now)
+}
+
+// Reads the player's news, and then has them look.
+fn check_player(edit town: Town, model: Model, turn: Turn, seat: Seat, now: MonotonicTime) {
+  news = town.take_outbox(names[seat]).text
+  is_over = model.has_broken and model.storm == 5
+  expect news.count("=== Storm {model.storm} breaks") == if turn == :report { 1 } else { 0 }
+  expect news.count("=== Storm {model.storm} of 5") == if turn == :forecast { 1 } else { 0 }
+  expect news.contains("The game goes to") == is_over
+  expect news.contains("{district_name(seat).upper_ascii()} HILL") == (turn != :nothing)
+  if turn == :report {
+    for other, given in model.given {
+      row = news.lines().first_where(line => line.starts_with(district_name(other))) else ""
+      expect row.contains(names[other]) and row.contains(given else "(none)")
+    }
+  }
+
+  town.act(names[seat], :look, now)
+  seen = town.take_outbox(names[seat]).text
+  expect if is_over {
+    seen.starts_with("In town")
+  } else {
+    seen.contains(" in {model.seconds_left} s")
+  }
+
+  expect seen.contains("units on {district_name(seat)} Hill") == not model.has_broken
+  marked = seen.lines().first_where(line => line.starts_with("> ")).map(line => line[2..17].trim())
+  expect marked == if model.has_broken { none } else { model.given[seat] }
+}
+
+test "a game agrees with a plain model, whoever orders, leaves or waits" (
+  size: TownSize,
+  steps: List<Step>,
+) {
+  var now = Clock.monotonic()
+  var town = started(size, now)
+  var model = Model { is_here: List.filled(size, true), given: List.filled(size, none) }
+  for seat in 0..size { check_player(edit town, model, :forecast, seat, now) }
+
+  // The waits at the end see each game through.
+  for step in steps + List.filled(15, Step.wait(:nearly_all)) {
+    match step {
+      :give(seat, pick) => give(edit town, edit model, seat, pick, now)
+      :all_give(pick) => for seat in 0..size {
+        if model.given[seat] is none { give(edit town, edit model, seat, pick, now) }
+      }
+      :leave(seat) => if model.is_here.get(seat) == true {
+        town.leave(names[seat], now)
+        model.is_here[seat] = false
+      }
+      :chatter(seat) => if model.is_here.get(seat) == true {
+        for action in [Action.start, :say("hold on"), :order("clear", "nowhere")] {
+          town.act(names[seat], action, now)
+        }
+      }
+      :wait(length) => {
+        now += 1s * length.seconds
+        model.seconds_left -= length.seconds
+        town.keep_time(now)
+      }
+    }
+
+    turn = model.move_on()
+    for seat, is_here in model.is_here {
+      if is_here { check_player(edit town, model, turn, seat, now) }
+    }
+
+    if town.is_empty() or (model.has_broken and model.storm == 5) { return }
+  }
+
+  panic("the game never ended")
 }
