@@ -279,3 +279,56 @@ test "a shutdown doesn't wait for an idle player" with scenarios {
     expect receive("ann") == "The server is shutting down.\n"
   })
 }
+
+test "a line may have 400 bytes, and a longer one ends a visitor's connection" with scenarios {
+  with_server(() => {
+    gather(["ann"])
+    expect send("ann", "say ".pad_end(400, 'x')).starts_with("<ann> xxx")
+    expect send("ann", "say ".pad_end(401, 'x')) == "That line is too long.\n"
+
+    _ = receive("bob")
+    expect send("bob", "x".repeat(400)).starts_with("That isn't a command.")
+    reply = write_bytes("bob", "x".repeat(401) + "\n", 200ms)
+    expect reply.bytes().utf8_lossy() == "That line is too long.\n" and reply.is_closed()
+  })
+}
+
+test "a quiet visitor has 10 minutes" with scenarios {
+  with_server(() => {
+    _ = receive("ann")
+    wait(9m + 55s)
+    expect receive("ann") == ""
+    wait(10s)
+    expect receive("ann") == "You were quiet for too long.\n"
+  })
+}
+
+test "a quiet player has 2 hours, however much news they get" with scenarios {
+  with_server(() => {
+    gather(["ann", "bob"])
+    wait(1h)
+    _ = send("bob", "say anyone there?")
+    wait(59m)
+    expect receive("ann") == "<bob> anyone there?\n"
+    wait(2m)
+    expect receive("ann") == "You were quiet for too long.\n"
+    expect receive("bob").starts_with("ann has left.")
+  })
+}
+
+test "a player who stops reading loses their place" with scenarios {
+  with_server(() => {
+    gather(["ann", "bob"])
+    _ = write_bytes("bob", "rules\n".repeat(500), 0s)
+    wait(2m)
+    expect receive("ann").starts_with("bob has left.")
+  })
+}
+
+test "a visitor is told what's wrong with a name, and can quit" with scenarios {
+  with_server(() => {
+    _ = receive("ann")
+    expect send("ann", "\njoin a_b") == "A name is 1 to 12 letters or digits.\n"
+    expect send("ann", "quit") == "Goodbye.\n"
+  })
+}
