@@ -13,7 +13,7 @@
 4. Water backs up only behind full pipes, and reaches a lighter cover before it lifts a heavier one.
 5. Nobody sees my forecast or my order until the storm has broken.
 6. The driest district scores, and no wetter one does.
-7. Nobody can hold a storm past its deadline by going quiet or leaving.
+7. Nobody can hold a storm past its deadline by going quiet, leaving or anything else that they do.
 
 ## Other rules
 - Districts are given out in the order that players joined: Alder, Birch, Cedar, Daisy and Elder.
@@ -22,7 +22,7 @@
 - A cover holds as many units as it weighs, and they count as being in the pipes.
 - A hill's odd unit goes down its west main. Water backs up only to a strictly lighter cover, and between equal ones it takes the fuller main. What a main carried is counted after what backed up it.
 - An order can be changed until the storm breaks. The others hear that you've given one, but not that you've changed it. All rain and orders are shown afterward.
-- A storm breaks when everyone who is still connected has given an order, or at its deadline. A district with no order does nothing.
+- A storm breaks when everyone who is still connected has given an order, or at its deadline. Deadlines are checked four times a second, and an order still counts until then. A district with no order does nothing.
 - There's a pause of 10 seconds between storms, in which orders are refused.
 - The most points win, and then the least flooding in all. Districts that are equal in both share the win.
 - Nobody can join or rejoin a game that has begun. The district of a player who leaves keeps its order for that storm, and can still score and win.
