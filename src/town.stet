@@ -42,6 +42,8 @@ pub type Town {
   // A game never waits without a deadline.
   claim @game is none or @deadline is not none
 
+  claim every pub method { @time_to_order == old @time_to_order }
+
   // Once a storm is forecast, nothing but its breaking can replace it or move its deadline.
   claim every pub method {
     if (old self).coming_storm() is not none and @coming_storm() is not none {
@@ -58,6 +60,16 @@ spec fn Town.coming_storm(self) -> Int? {
 spec fn Town.allows_time_to_order(self, before: Town, now: MonotonicTime) -> Bool {
   if before.coming_storm() is none and @coming_storm() is not none {
     @deadline == now + before.time_to_order
+  }
+}
+
+// If a storm has broken since `before`, all who are still here had given an order, apart from the
+// one who has just acted.
+spec fn Town.has_waited_for_others(self, before: Town, actor: Name) -> Bool {
+  if before.coming_storm() is not none and @coming_storm() is none {
+    before.game is some(game) and every player in before.players {
+      player.name == actor or game.has_order_from(player.name)
+    }
   }
 }
 
@@ -80,6 +92,8 @@ pub fn Town.join(edit self, name: Name, now: MonotonicTime) fails Refusal {
 }
 
 pub fn Town.leave(edit self, name: Name, now: MonotonicTime) {
+  claim @has_waited_for_others(old self, name)
+
   @players.retain(player => player.name != name)
   @tell_everyone("{name} has left. {@roll_call()}\n")
   @break_storm_if_all_ordered(now)
@@ -87,6 +101,7 @@ pub fn Town.leave(edit self, name: Name, now: MonotonicTime) {
 
 pub fn Town.act(edit self, name: Name, action: Action, now: MonotonicTime) {
   claim @allows_time_to_order(old self, now)
+  claim @has_waited_for_others(old self, name)
 
   match action {
     :start => @start(name, now)
