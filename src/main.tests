@@ -258,6 +258,30 @@ test "talk reaches the player's own town, at a limited pace" with scenarios {
   })
 }
 
+// Joins the town, sends the lines and quits, without waiting for a reply.
+fn drop_in(connection: Str, lines: Str = "") {
+  _ = write_bytes(connection, "join troublemaker\n{lines}quit\n", 1ms)
+  wait(1ms)
+  close(connection)
+}
+
+test "leaving and joining again doesn't let a player talk any faster" with scenarios {
+  with_server(() => {
+    gather(["ann"])
+    for visit in 0..4 { drop_in("visit{visit}", "say hey\n".repeat(5)) }
+    expect receive("ann").count("<troublemaker> hey") == 5
+  })
+}
+
+test "someone who keeps joining and leaving can't drive out a slow reader" with scenarios {
+  with_server(() => {
+    gather(["ann"])
+    for visit in 0..700 { drop_in("visit{visit}") }
+    expect not receive("ann").contains("You fell too far behind.")
+    expect send("ann", "look") == "In town: ann. A game needs 2 more.\n"
+  })
+}
+
 test "a player who stops reading doesn't hold up the others" with scenarios {
   with_server(() => {
     _ = start_game(["ann", "bob", "cat"])
