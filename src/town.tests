@@ -205,3 +205,49 @@ test "a game agrees with a plain model, whoever orders, leaves or waits" (
 
   panic("the game never ended")
 }
+
+type Other = Int where 1 <= it < 5
+type Nuisance = arrive(Other) | depart(Other) | talk(Other) | play(Other, Play) | drop_in(Other)
+type Play = start | order | look
+
+fn do_nuisance(edit town: Town, nuisance: Nuisance, now: MonotonicTime) {
+  match nuisance {
+    :arrive(who) => town.join(names[who], now) catch _ {}
+    :depart(who) => if town.names().has(names[who]) { town.leave(names[who], now) }
+    :talk(who) => if town.names().has(names[who]) { town.act(names[who], :say("hey"), now) }
+    :play(who, play) => if town.names().has(names[who]) {
+      action: Action = match play {
+        :start => :start
+        :order => :order("weigh", "hill")
+        :look => :look
+      }
+
+      town.act(names[who], action, now)
+    }
+    :drop_in(who) => for step in [Nuisance.arrive(who), :talk(who), :talk(who), :depart(who)] {
+      do_nuisance(edit town, step, now)
+    }
+  }
+}
+
+test "whatever the others keep doing, a player is sent only a few lines a second" (
+  routine: [Nuisance; 6],
+) {
+  gap = each(0s, 100ms, 1s)
+  start = Clock.monotonic()
+  var town = Town(90s), now = start, lines = 0, messages = 0
+  town.join("ann", now)
+  for _ in 0..60 {
+    for nuisance in routine { do_nuisance(edit town, nuisance, now) }
+    news = town.take_outbox("ann").text
+    lines += news.count("\n")
+    messages += news.count("> hey")
+
+    // There are four other places, and each may say five things and then one every 2 seconds.
+    expect messages <= 4 * (5 + (now - start).ms() / 2000)
+    expect lines <= 75 + 4 * (now - start).ms() / 1000
+
+    now += gap
+    town.keep_time(now)
+  }
+}
