@@ -14,6 +14,7 @@
 5. Nobody sees my forecast or my order until the storm has broken.
 6. The driest district scores, and no wetter one does.
 7. Nobody can hold a storm past its deadline by going quiet, leaving or anything else that they do.
+8. Whatever the others keep doing, I'm sent only a few lines a second that I didn't ask for.
 
 ## Other rules
 - Districts are given out in the order that players joined: Alder, Birch, Cedar, Daisy and Elder.
@@ -28,6 +29,7 @@
 - Nobody can join or rejoin a game that has begun. The district of a player who leaves keeps its order for that storm, and can still score and win.
 - After a game, the players stay in their town and can start another. A town goes when its last player does.
 - A player's or a town's name is 1 to 12 ASCII letters or digits, and capitals make no difference. Anyone who knows a town's name can join it.
-- `say` allows five messages at once and then one every 2 seconds, with no control characters.
+- A town admits ten players at once, and then one every 2 seconds. A refused `join` doesn't count.
+- `say` allows five messages at once and then one every 2 seconds, with no control characters. Someone who joins after another has left takes over what remains of that allowance.
 - A line may have 400 bytes. A longer one is skipped, or ends the connection of someone who hasn't joined.
 - A connection ends after 10 minutes of silence before joining, or 2 hours after. It also ends if its player stops reading.

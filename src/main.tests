@@ -282,6 +282,26 @@ test "someone who keeps joining and leaving can't drive out a slow reader" with 
   })
 }
 
+test "a full town can all reconnect at once, and a refusal uses up no arrival" with scenarios {
+  with_server(() => {
+    players = ["ann", "bob", "cat", "dan", "eve"]
+    for player in players { _ = write_bytes(player, "join {player}\n", 1ms) }
+    _ = write_bytes("fay", "join fay\n".repeat(20), 1ms)
+    for player in players {
+      close(player)
+      wait(1ms)
+      _ = write_bytes(player, "join {player}\n", 1ms)
+    }
+
+    expect send("eve", "look").starts_with("In town: ann, bob, cat, dan, eve.")
+    close("eve")
+    expect receive("fay").count("That town is full") == 20
+    expect send("fay", "join fay").starts_with("Too many have just come and gone.")
+    wait(2s)
+    expect send("fay", "join fay").starts_with("fay has joined.")
+  })
+}
+
 test "a player who stops reading doesn't hold up the others" with scenarios {
   with_server(() => {
     _ = start_game(["ann", "bob", "cat"])

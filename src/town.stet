@@ -15,6 +15,10 @@ const pause = 10s
 // Without this, one player's talk could scroll the drains off the others' screens.
 const talk_limit = BucketLimit { n: 1, per: 2s, burst: 5 }
 
+// Everyone hears of each arrival and departure, so those need a limit too. This one lets a full
+// town gather, and then all reconnect at once.
+const arrival_limit = BucketLimit { n: 1, per: 2s, burst: 2 * max_districts }
+
 const max_outbox_size = 16 << 10  // A player who falls further behind than this is disconnected.
 
 // What a player has yet to be sent. If `is_last` is set, their connection ends after that.
@@ -30,7 +34,9 @@ type Player { name: Name, talk: Bucket, outbox: Outbox = Outbox {} }
 
 pub type Town {
   time_to_order: Duration,
-  players: List<Player> = [],  // Those who are still connected.
+  arrivals: Bucket,
+  spare_talk: List<Bucket> = [],  // The allowances of those who left, which newcomers take over.
+  players: List<Player> = [],     // Those who are still connected.
   game: Game? = none,
   deadline: MonotonicTime? = none,  // When the game next moves on by itself.
 }
@@ -77,9 +83,12 @@ pub table Refusal | advice: Str {
   name_taken      | "That name is taken."
   town_full       | "That town is full. Try another: join NAME TOWN"
   game_under_way  | "That town is in the middle of a game. Try another: join NAME TOWN"
+  too_busy        | "Too many have just come and gone. Try again, or another town: join NAME TOWN"
 }
 
-pub fn Town.new(time_to_order: Duration) -> Town { Town { time_to_order } }
+pub fn Town.new(time_to_order: Duration, now: MonotonicTime) -> Town {
+  Town { time_to_order, arrivals: Bucket.full(arrival_limit, now) }
+}
 
 pub fn Town.is_empty(self) -> Bool { @players.is_empty() }
 
@@ -87,13 +96,16 @@ pub fn Town.join(edit self, name: Name, now: MonotonicTime) fails Refusal {
   if @game is not none { fail Refusal.game_under_way }
   if @players.size >= max_districts { fail Refusal.town_full }
   if @players.any(player => player.name == name) { fail Refusal.name_taken }
-  @players.push(Player { name, talk: Bucket.full(talk_limit, now) })
+  if @arrivals.try_take(arrival_limit, now) is not :allowed { fail Refusal.too_busy }
+  talk = @spare_talk.pop() else Bucket.full(talk_limit, now)
+  @players.push(Player { name, talk })
   @tell_everyone("{name} has joined. {@roll_call()}\n")
 }
 
 pub fn Town.leave(edit self, name: Name, now: MonotonicTime) {
   claim @has_waited_for_others(old self, name)
 
+  @spare_talk.push(@player(name).talk)
   @players.retain(player => player.name != name)
   @tell_everyone("{name} has left. {@roll_call()}\n")
   @break_storm_if_all_ordered(now)

@@ -2,7 +2,7 @@ import ./drains { Seat, TownSize, district_name }
 import ./orders
 
 test "a player who falls too far behind is cut off, and the others aren't" {
-  var town = Town(90s)
+  var town = Town(90s, Clock.monotonic())
   town.join("ann", Clock.monotonic())
   town.join("bob", Clock.monotonic())
   for _ in 0..1000 {
@@ -29,7 +29,7 @@ fn heard_by_bob(take town: Town, order: orders.Order) -> Text {
 }
 
 test "a player is told the same whichever order another gives" {
-  var town = Town(90s)
+  var town = Town(90s, Clock.monotonic())
   for name in ["ann", "bob", "cat"] { town.join(name, Clock.monotonic()) }
   town.act("cat", :start, Clock.monotonic())
   for order in orders.all {
@@ -52,7 +52,7 @@ RiggedRandom is Random {
 const names: List<Name> = ["ann", "bob", "cat", "dan", "eve"]
 
 fn started(size: Int, now: MonotonicTime) -> Town {
-  var town = Town(90s)
+  var town = Town(90s, now)
   for name in names[..size] { town.join(name, now) }
   town.act("ann", :start, now)
   town
@@ -235,7 +235,7 @@ test "whatever the others keep doing, a player is sent only a few lines a second
 ) {
   gap = each(0s, 100ms, 1s)
   start = Clock.monotonic()
-  var town = Town(90s), now = start, lines = 0, messages = 0
+  var town = Town(90s, start), now = start, lines = 0, messages = 0
   town.join("ann", now)
   for _ in 0..60 {
     for nuisance in routine { do_nuisance(edit town, nuisance, now) }
