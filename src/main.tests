@@ -337,6 +337,15 @@ test "a line may have 400 bytes, and a longer one ends a visitor's connection" w
   })
 }
 
+test "a player partway through a line that's too long still gets their forecast" with scenarios {
+  with_server(() => {
+    gather(["ann", "bob", "cat"])
+    _ = write_bytes("ann", "say ".pad_end(401, 'x') + "x", 200ms)
+    _ = send("bob", "start")
+    expect receive("ann").contains("Your secret forecast")
+  })
+}
+
 test "a quiet visitor has 10 minutes" with scenarios {
   with_server(() => {
     _ = receive("ann")
