@@ -346,6 +346,22 @@ test "a player partway through a line that's too long still gets their forecast"
   })
 }
 
+test "news arrives wherever a line is split, and the line is answered once" with scenarios {
+  size = each(20, 399, 400, 401, 402, 800, 801, 810, 1200, 9000)
+  line = "say ".pad_end(size - 4, 'x') + "quit" + each("\n", "\r\n")
+  split = min(each(1, 400, 401, 402, 803, size - 4, size, size + 1), line.size - 1)
+  with_server(() => {
+    gather(["ann", "bob"])
+    expect write_bytes("ann", line[..split], 200ms).bytes().is_empty()
+    _ = send("bob", "say hello")
+    expect receive("ann") == "<bob> hello\n"
+
+    answer = if size <= 400 { "<ann> {line[4..size]}\n" } else { "That line is too long.\n" }
+    expect send("ann", line[split..] + "look")
+      == answer + "In town: ann, bob. A game needs 1 more.\n"
+  })
+}
+
 test "a quiet visitor has 10 minutes" with scenarios {
   with_server(() => {
     _ = receive("ann")
