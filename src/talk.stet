@@ -53,13 +53,14 @@ fn admit(edit connection: listener.Connection) -> Member? {
 // Replies go through the outbox too, so that they stay in order with the town's news.
 fn serve_member(edit connection: listener.Connection, member: Member) {
   connection.idle_timeout = member_idle_timeout
+  var is_skipping = false
   loop {
     outbox = member.take_outbox()
     connection.send(outbox.text)
     if outbox.is_last { return }
 
     connection.mark_idle()
-    line = read_line_or_news(edit connection, member) else continue
+    line = read_line_or_news(edit connection, member, edit is_skipping) else continue
     if line.is_blank() { continue }
 
     typed = command.parse(line) catch mistake {
@@ -77,20 +78,30 @@ fn serve_member(edit connection: listener.Connection, member: Member) {
   }
 }
 
-// Returns none if there's output to send first. A line that's too long doesn't cost a member their
-// place.
-fn read_line_or_news(edit connection: listener.Connection, member: Member) -> Text? {
+// Returns none if there may be output to send first. A line that's too long doesn't cost a member
+// their place. It's dropped a piece at a time, so that their news doesn't wait for its end, and
+// `is_skipping` is set until then.
+fn read_line_or_news(
+  edit connection: listener.Connection,
+  member: Member,
+  edit is_skipping: Bool,
+) -> Text? {
   line = connection.read_line_or(
     max_line_size,
     member.news(),
     () => member.has_output(),
   ) catch :too_long {
-    connection.skip_line()
-    member.tell("That line is too long.\n")
+    connection.skip(max_line_size)
+    is_skipping = true
     return none
   }
 
-  (try line).utf8_lossy()
+  bytes = try line
+  if not is_skipping { return bytes.utf8_lossy() }
+
+  is_skipping = false
+  member.tell("That line is too long.\n")
+  none
 }
 
 // The listener calls this whenever a connection ends, unless handle_connection returned normally.
