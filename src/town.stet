@@ -69,6 +69,18 @@ spec fn Town.allows_time_to_order(self, before: Town, now: MonotonicTime) -> Boo
   }
 }
 
+// If a storm has been forecast since `before`, each player has been told the news and their own
+// briefing, and nothing else, unless they have fallen too far behind.
+spec fn Town.tells_only_briefings(self, before: Town, news: Str, now: MonotonicTime) -> Bool {
+  if before.coming_storm() is none and @coming_storm() is not none {
+    @players.size == before.players.size and every at, was in before.players {
+      outbox = @players[at].outbox
+      @players[at].name == was.name
+        and (outbox.is_last or outbox.text == was.outbox.text + news + @situation(was.name, now))
+    }
+  }
+}
+
 // If a storm has broken since `before`, all who are still here had given an order, apart from the
 // one who has just acted.
 spec fn Town.has_waited_for_others(self, before: Town, actor: Name) -> Bool {
@@ -113,6 +125,7 @@ pub fn Town.leave(edit self, name: Name, now: MonotonicTime) {
 
 pub fn Town.act(edit self, name: Name, action: Action, now: MonotonicTime) {
   claim @allows_time_to_order(old self, now)
+  claim @tells_only_briefings(old self, "{name} has started the game.\n", now)
   claim @has_waited_for_others(old self, name)
 
   match action {
@@ -128,6 +141,7 @@ pub fn Town.is_due(self, now: MonotonicTime) -> Bool { @deadline is some(due) an
 // If the deadline has passed, this breaks the storm without the missing orders, or ends the pause.
 pub fn Town.keep_time(edit self, now: MonotonicTime) {
   claim @allows_time_to_order(old self, now)
+  claim @tells_only_briefings(old self, "", now)
 
   // A storm breaks if its deadline has come, whatever its players have done, and otherwise waits.
   claim if (old self).coming_storm() is not none {
