@@ -106,14 +106,17 @@ pub spec fn obeys_weight(manhole: Manhole, weight: Int) -> Bool {
 }
 
 // Water stands at a quay only if its outfall is full. It stands on a hill only if each main is
-// full, or runs to a quay that's filled to its cover.
+// full, or has backed up from a quay that's filled to a heavier cover. So a hill never floods while
+// it has a main with room that runs to a cover no heavier than its own.
 pub spec fn backs_up_behind_full_pipes(outcomes: [Outcome], town: [Drains], seat: Seat) -> Bool {
   here = outcomes[seat]
   (standing(here.quay) == 0 or here.outfall == town[seat].outfall) and every branch in 0..2 {
     quay = below(seat, branch, town.size)
     standing(here.hill) == 0
       or here.mains[branch] == town[seat].mains[branch]
-      or outcomes[quay].quay.in_pipes == town[quay].quay_cover
+      or (here.has_backed_up[branch]
+        and outcomes[quay].quay.in_pipes == town[quay].quay_cover
+        and town[seat].hill_cover < town[quay].quay_cover)
   }
 }
 

@@ -62,6 +62,15 @@ test "water that backs up tries the hill's other main" {
   expect floods(outcomes) == [0, 0, 0]
 }
 
+test "water that backs up lifts a lighter cover down the other main, and not the hill's" {
+  var town = plain_town()
+  town[0].hill_cover = 2
+  town[0].mains = [4, 8]
+  town[2].quay_cover = 1
+  rain = [Rain { hill: 8, quay: 0 }, Rain { hill: 0, quay: 8 }, Rain { hill: 0, quay: 2 }]
+  expect floods(run_storm(town, rain)) == [0, 0, 4]
+}
+
 test "every seat is like every other" (size: TownSize, seed: Int) {
   var rng = random.new(seed), town = List<Drains>(), rain = List<Rain>()
   for _ in 0..size {
