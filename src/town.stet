@@ -57,6 +57,20 @@ pub type Town {
     }
   }
 
+  // A game goes on until its fifth storm, and only a storm's breaking changes its scores.
+  claim every pub method { @carries_on_game(old self) }
+
+spec fn Town.carries_on_game(self, before: Town) -> Bool {
+  if before.game is some(was) {
+    if @game is some(game) {
+      game.players == was.players
+        and (game.totals == was.totals or (was.is_planning() and not game.is_planning()))
+    } else {
+      before.coming_storm() == 5
+    }
+  }
+}
+
 // The number of the storm that has been forecast and hasn't broken yet.
 spec fn Town.coming_storm(self) -> Int? {
   if @game is some(game) and game.is_planning() { game.storm } else { none }
@@ -181,6 +195,8 @@ fn Town.forecast_storm(edit self, now: MonotonicTime) {
 
 // The others hear only that a player has given an order, and not if they change it.
 fn Town.give_order(edit self, name: Name, verb: Str, target: Str, now: MonotonicTime) {
+  claim @carries_on_game(old self)
+
   edit game = @game else return @tell(name, "The game hasn't started. {@roll_call()}\n")
   is_first = not game.has_ordered(name)
   wording = game.give_order(name, verb, target) catch refusal {
@@ -211,6 +227,7 @@ fn Town.break_storm(edit self, now: MonotonicTime) {
   // This reveals the secrets, so nobody can bring it on while another still has time to order.
   proved require (@deadline is some(due) and now >= due)
     or (@game is some(planned) and every player in @players { planned.has_ordered(player.name) })
+  claim @carries_on_game(old self)
 
   report = @running_game().break_storm()
   game = @running_game()
