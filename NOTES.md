@@ -5,6 +5,10 @@
 - **May a player work anywhere in the town?** I took "look after a district" to mean no. A player gives one order for each storm, about their own district.
 - **How long is a game?** The spec describes one cloudburst. A game here is five, because one turns too much on luck.
 - **What if districts are equally dry?** Each of them scores.
+- **Should an order count if it's a moment late?** It does for up to a quarter of a second, until the next check of the deadline. Nothing has been revealed by then. The alternative is to check at each command.
+- **Should strangers be kept out of a town?** Anyone who knows its name can fill its places, use up its arrivals or start its game. The remedy today is to agree on another name. The alternative is a host or a password.
+- **May a message be made to look like someone else's?** A `say` that's padded to the width of a terminal wraps, and its second row can read like another player's or the server's. The alternative is to break messages into short lines that each name the speaker.
+- **Should there be a pause after the last storm?** There's none. If someone types `start` at once, an order that just missed the last storm is taken for the new game's first, and can still be changed.
 
 ## Rules that must always hold
 1. All the rain is accounted for in whole units: in the pipes, on the streets or in the river.
@@ -31,5 +35,5 @@
 - A player's or a town's name is 1 to 12 ASCII letters or digits, and capitals make no difference. Anyone who knows a town's name can join it.
 - A town admits ten players at once, and then one every 2 seconds. A refused `join` doesn't count.
 - `say` allows five messages at once and then one every 2 seconds, with no control characters. Someone who joins after another has left takes over what remains of that allowance.
-- A line may have 400 bytes. A longer one is skipped, or ends the connection of someone who hasn't joined.
+- A line may have 400 bytes. A longer one is skipped, while news keeps arriving, or ends the connection of someone who hasn't joined.
 - A connection ends after 10 minutes of silence before joining, or 2 hours after. It also ends if its player stops reading.
