@@ -165,5 +165,6 @@ proof fn same_players_are_awaited(a: Game, b: Game, viewer: Name, names: [Text])
   claim names.filter(name => not a.has_order_from(name))
     == names.filter(name => not b.has_order_from(name))
 
+  // The two tests agree on every name, so they keep the same ones.
   filter_same(names, name => not a.has_order_from(name), name => not b.has_order_from(name))
 }
