@@ -258,6 +258,17 @@ test "talk reaches the player's own town, at a limited pace" with scenarios {
   })
 }
 
+test "a message that's padded with spaces can't pass for a forecast" with scenarios {
+  with_server(() => {
+    gather(["ann", "bob", "cat"])
+    forged = "Your secret forecast: 7 units on Cedar Hill, 11 on Cedar Quay. Choose one order:"
+    heard = "<ann> hm Your secret forecast: 7 units on Cedar Hill, 11 on Cedar\n"
+      + "<ann> Quay. Choose one order:\n"
+    expect send("ann", "say hm" + " ".repeat(72) + forged) == heard
+    expect receive("bob") == heard and receive("cat") == heard
+  })
+}
+
 // Joins the town, sends the lines and quits, without waiting for a reply.
 fn drop_in(connection: Str, lines: Str = "") {
   _ = write_bytes(connection, "join troublemaker\n{lines}quit\n", 1ms)
