@@ -7,6 +7,7 @@ import ./command { Action, Name }
 import ./drains { max_districts, min_districts }
 import ./game { Game, storms_per_game }
 import ./screens
+import ./speech { is_speech }
 
 // The pause after a storm gives players time to read the report. It also means that an order which
 // just misses one storm is refused, and isn't taken for the next.
@@ -105,6 +106,17 @@ spec fn Town.has_waited_for_others(self, before: Town, actor: Name) -> Bool {
   }
 }
 
+// All that the other players have been told since `before` is plainly the speaker's, unless it's
+// that they have fallen too far behind.
+spec fn Town.tells_others_only_speech(self, before: Town, speaker: Name) -> Bool {
+  @players.size == before.players.size and every at, was in before.players {
+    (earlier, text) = (was.outbox.text, @players[at].outbox.text)
+    was.name == speaker
+      or text == earlier + "You fell too far behind.\n"
+      or (text.starts_with(earlier) and is_speech(text.bytes[earlier.size..], speaker))
+  }
+}
+
 pub table Refusal | advice: Str {
   name_taken      | "That name is taken."
   town_full       | "That town is full. Try another: join NAME TOWN"
@@ -141,6 +153,7 @@ pub fn Town.act(edit self, name: Name, action: Action, now: MonotonicTime) {
   claim @allows_time_to_order(old self, now)
   claim @tells_only_briefings(old self, "{name} has started the game.\n", now)
   claim @has_waited_for_others(old self, name)
+  claim if action is :say(_) { @tells_others_only_speech(old self, name) }
 
   match action {
     :start => @start(name, now)

@@ -1,3 +1,5 @@
+import unicode
+import ./command
 import ./drains { Seat, TownSize, district_name }
 import ./orders
 
@@ -249,5 +251,42 @@ test "whatever the others keep doing, a player is sent only a few lines a second
 
     now += gap
     town.keep_time(now)
+  }
+}
+
+// Runs of one character make words and gaps that are as long as a row, which random text seldom
+// has.
+data Run { key: Key, length: RunLength }
+type RunLength = Int where 1 <= it <= 90
+
+table Key | typed: Str {
+  space   | " "
+  narrow  | "z"
+  accent  | "é"
+  wide    | "雨"
+  emoji   | "🌧"
+  gap     | "\u{3000}"
+  tab     | "\t"
+  back    | "\r"
+}
+
+test "whatever a player types, others see it only on rows that begin with that player's name" (
+  runs: [Run; 3],
+  ending: Text,
+) {
+  now = Clock.monotonic()
+  speaker = each<Name>("a", "longestname1")
+  var town = Town(90s, now)
+  for name in [speaker, "bob", "cat"] { town.join(name, now) }
+  if each(false, true) { town.act("cat", :start, now) }
+  _ = town.take_outbox("bob")
+
+  typed = runs.map(run => run.key.typed.repeat(run.length)).join("")
+  line = each("say ", "clear ", "look ", "start ") + typed + each("!", "!{ending}")
+  :act(action) = command.parse(line) catch _ { return } else return
+  town.act(speaker, action, now)
+  for row in town.take_outbox("bob").text.lines() {
+    expect row.starts_with("<{speaker}> ") and unicode.display_width(row) <= 80
+    expect not row.chars.any(char => char.is_unsafe_to_print())
   }
 }
