@@ -7,7 +7,6 @@
 - **What if districts are equally dry?** Each of them scores.
 - **Should an order count if it's a moment late?** It does for up to a quarter of a second, until the next check of the deadline. Nothing has been revealed by then. The alternative is to check at each command.
 - **Should strangers be kept out of a town?** Anyone who knows its name can fill its places, use up its arrivals or start its game. The remedy today is to agree on another name. The alternative is a host or a password.
-- **May a message be made to look like someone else's?** A `say` that's padded to the width of a terminal wraps, and its second row can read like another player's or the server's. The alternative is to break messages into short lines that each name the speaker.
 - **Should there be a pause after the last storm?** There's none. If someone types `start` at once, an order that just missed the last storm is taken for the new game's first, and can still be changed.
 
 ## Rules that must always hold
@@ -19,6 +18,7 @@
 6. The driest district scores, and no wetter one does.
 7. Nobody can hold a storm past its deadline by going quiet, leaving or anything else that they do.
 8. Whatever the others keep doing, I'm sent only a few lines a second that I didn't ask for.
+9. Every line that another player wrote begins with their name, and fits on one row of an 80-column terminal.
 
 ## Other rules
 - Districts are given out in the order that players joined: Alder, Birch, Cedar, Daisy and Elder.
@@ -34,6 +34,9 @@
 - After a game, the players stay in their town and can start another. A town goes when its last player does.
 - A player's or a town's name is 1 to 12 ASCII letters or digits, and capitals make no difference. Anyone who knows a town's name can join it.
 - A town admits ten players at once, and then one every 2 seconds. A refused `join` doesn't count.
-- `say` allows five messages at once and then one every 2 seconds, with no control characters. Someone who joins after another has left takes over what remains of that allowance.
+- A message goes out as one to five lines, with nothing between them. Each begins `<name> `, and has at most 64 bytes after that. Runs of ASCII spaces become one, each line takes as many whole words as fit, and the space at a break is dropped.
+- A word of over 64 bytes begins a new line, and is cut between characters, as late as fits. More words may follow its last piece. A character is a Unicode code point, so a cut may part a letter from a combining accent.
+- A player may say five lines at once and then one every 2 seconds. Someone who joins after another has left takes over what remains of that allowance.
+- A message is refused if it has control characters, or else if it needs more than five lines, or else if the allowance doesn't cover all its lines. It then reaches nobody, and uses none of the allowance.
 - A line may have 400 bytes. A longer one is skipped, while news keeps arriving, or ends the connection of someone who hasn't joined.
 - A connection ends after 10 minutes of silence before joining, or 2 hours after. It also ends if its player stops reading.

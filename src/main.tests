@@ -258,14 +258,72 @@ test "talk reaches the player's own town, at a limited pace" with scenarios {
   })
 }
 
+const too_long_to_say = "That message is too long, so it wasn't sent.\n"
+
+fn xs(count: Int) -> Text { "x".repeat(count) }
+
+// Ann says the message, and she, Bob and Cat each get just these lines of it.
+fn expect_heard(message: Str, lines: [Text]) {
+  heard = lines.map(line => "<ann> {line}\n").join("")
+  expect send("ann", "say {message}") == heard
+  expect receive("bob") == heard and receive("cat") == heard
+}
+
 test "a message that's padded with spaces can't pass for a forecast" with scenarios {
   with_server(() => {
     gather(["ann", "bob", "cat"])
     forged = "Your secret forecast: 7 units on Cedar Hill, 11 on Cedar Quay. Choose one order:"
-    heard = "<ann> hm Your secret forecast: 7 units on Cedar Hill, 11 on Cedar\n"
-      + "<ann> Quay. Choose one order:\n"
-    expect send("ann", "say hm" + " ".repeat(72) + forged) == heard
-    expect receive("bob") == heard and receive("cat") == heard
+    expect_heard("hm" + " ".repeat(72) + forged, [
+      "hm Your secret forecast: 7 units on Cedar Hill, 11 on Cedar",
+      "Quay. Choose one order:",
+    ])
+  })
+}
+
+test "a word of over 64 bytes begins a new line, and is cut between characters" with scenarios {
+  with_server(() => {
+    gather(["ann", "bob", "cat"])
+    expect_heard(xs(64), [xs(64)])
+    expect_heard("hi {xs(65)} yo", ["hi", xs(64), "x yo"])
+    wait(10s)
+    expect_heard("雨".repeat(22), ["雨".repeat(21), "雨"])
+  })
+}
+
+test "a message of over five lines is refused, whatever is left of the allowance" with scenarios {
+  with_server(() => {
+    gather(["ann", "bob", "cat"])
+    expect send("ann", "say {xs(321)}") == too_long_to_say
+    expect_heard(xs(320), List.filled(5, xs(64)))
+    expect send("ann", "say {xs(321)}") == too_long_to_say
+    expect receive("bob") == "" and receive("cat") == ""
+  })
+}
+
+test "a message is sent only if the allowance covers all its lines" with scenarios {
+  with_server(() => {
+    gather(["ann", "bob", "cat"])
+    too_fast = "You're talking too fast, so that wasn't sent.\n"
+    said = "<ann> hi\n".repeat(3)
+    both_lines = "<ann> {xs(64)}\n<ann> x\n"
+    expect send("ann", "say hi\n".repeat(3) + "say {xs(129)}") == said + too_fast
+    expect send("ann", "say {xs(65)}") == both_lines
+    expect send("ann", "say hi") == too_fast
+    expect receive("bob") == said + both_lines and receive("cat") == said + both_lines
+  })
+}
+
+test "nothing comes between a message's lines when several talk at once" with scenarios {
+  with_server(() => {
+    players = ["ann", "bob", "cat"]
+    gather(players)
+    replies = simulate(only: [], () => {
+      tasks.map(players, player => send(player, "say {xs(320)}") + receive(player))
+    })
+
+    for reply in replies {
+      expect players.all(player => reply.contains("<{player}> {xs(64)}\n".repeat(5)))
+    }
   })
 }
 
@@ -338,7 +396,8 @@ test "a shutdown doesn't wait for an idle player" with scenarios {
 test "a line may have 400 bytes, and a longer one ends a visitor's connection" with scenarios {
   with_server(() => {
     gather(["ann"])
-    expect send("ann", "say ".pad_end(400, 'x')).starts_with("<ann> xxx")
+    expect send("ann", "say ".pad_end(400, 'x')) == too_long_to_say
+    expect send("ann", "say".pad_end(399) + "x") == "<ann> x\n"
     expect send("ann", "say ".pad_end(401, 'x')) == "That line is too long.\n"
 
     _ = receive("bob")
@@ -359,7 +418,8 @@ test "a player partway through a line that's too long still gets their forecast"
 
 test "news arrives wherever a line is split, and the line is answered once" with scenarios {
   size = each(20, 399, 400, 401, 402, 800, 801, 810, 1200, 9000)
-  line = "say ".pad_end(size - 4, 'x') + "quit" + each("\n", "\r\n")
+  padding = each<u8>('x', ' ')
+  line = "say ".pad_end(size - 4, padding) + "quit" + each("\n", "\r\n")
   split = min(each(1, 400, 401, 402, 803, size - 4, size, size + 1), line.size - 1)
   with_server(() => {
     gather(["ann", "bob"])
@@ -367,7 +427,15 @@ test "news arrives wherever a line is split, and the line is answered once" with
     _ = send("bob", "say hello")
     expect receive("ann") == "<bob> hello\n"
 
-    answer = if size <= 400 { "<ann> {line[4..size]}\n" } else { "That line is too long.\n" }
+    message = line[4..size].trim()
+    answer = if size > 400 {
+      "That line is too long.\n"
+    } else if message.size > 320 {
+      too_long_to_say
+    } else {
+      "<ann> {message}\n"
+    }
+
     expect send("ann", line[split..] + "look")
       == answer + "In town: ann, bob. A game needs 1 more.\n"
   })

@@ -51,6 +51,12 @@ pub fn action_keeps_secrets(
   proof briefing_keeps_secrets(a, b, viewer, now)
   a.act(actor, action, now)
   b.act(actor, action, now)
+  prove if action is :start { a.looks_alike(b, viewer) }
+  prove a.deadline == b.deadline
+  prove a.game is some(game) and b.game is some(other) and game.looks_alike(other, viewer)
+  prove a.players.size == b.players.size
+  prove every at in 0..a.players.size { a.players[at].name == b.players[at].name }
+  prove every at in 0..a.players.size { a.players[at].talk == b.players[at].talk }
   proof_only(a.looks_alike(b, viewer))
 }
 

@@ -13,7 +13,7 @@ import ./speech { is_speech }
 // just misses one storm is refused, and isn't taken for the next.
 const pause = 10s
 
-// Without this, one player's talk could scroll the drains off the others' screens.
+// Without this, one player's talk could scroll the drains off the others' screens. It counts lines.
 const talk_limit = BucketLimit { n: 1, per: 2s, burst: 5 }
 
 // Everyone hears of each arrival and departure, so those need a limit too. This one lets a full
@@ -180,8 +180,15 @@ pub fn Town.keep_time(edit self, now: MonotonicTime) {
 }
 
 fn Town.say(edit self, name: Name, message: Str, now: MonotonicTime) {
-  match @player(name).talk.try_take(talk_limit, now) {
-    :allowed => @tell_everyone("<{name}> {message}\n")
+  lines = speech.wrap(message)
+
+  // This fails if even a full allowance wouldn't cover the lines.
+  decision = @player(name).talk.try_take_many(talk_limit, now, lines.size) catch _ {
+    return @tell(name, "That message is too long, so it wasn't sent.\n")
+  }
+
+  match decision {
+    :allowed => @tell_everyone(speech.sign(lines, name))
     :wait(_) => @tell(name, "You're talking too fast, so that wasn't sent.\n")
   }
 }

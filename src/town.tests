@@ -209,7 +209,15 @@ test "a game agrees with a plain model, whoever orders, leaves or waits" (
 }
 
 type Other = Int where 1 <= it < 5
-type Nuisance = arrive(Other) | depart(Other) | talk(Other) | play(Other, Play) | drop_in(Other)
+
+type Nuisance =
+  | arrive(Other)
+  | depart(Other)
+  | talk(Other)
+  | rant(Other)
+  | play(Other, Play)
+  | drop_in(Other)
+
 type Play = start | order | look
 
 fn do_nuisance(edit town: Town, nuisance: Nuisance, now: MonotonicTime) {
@@ -217,6 +225,9 @@ fn do_nuisance(edit town: Town, nuisance: Nuisance, now: MonotonicTime) {
     :arrive(who) => town.join(names[who], now) catch _ {}
     :depart(who) => if town.names().has(names[who]) { town.leave(names[who], now) }
     :talk(who) => if town.names().has(names[who]) { town.act(names[who], :say("hey"), now) }
+    :rant(who) => if town.names().has(names[who]) {
+      town.act(names[who], :say("hey".pad_end(64, 'y').repeat(5)), now)
+    }
     :play(who, play) => if town.names().has(names[who]) {
       action: Action = match play {
         :start => :start
@@ -245,7 +256,7 @@ test "whatever the others keep doing, a player is sent only a few lines a second
     lines += news.count("\n")
     messages += news.count("> hey")
 
-    // There are four other places, and each may say five things and then one every 2 seconds.
+    // There are four other places, and each may say five lines and then one every 2 seconds.
     expect messages <= 4 * (5 + (now - start).ms() / 2000)
     expect lines <= 75 + 4 * (now - start).ms() / 1000
 
