@@ -167,6 +167,28 @@ test "a game ends after five storms, and the town can play again" with scenarios
   })
 }
 
+test "an order that just misses the last storm isn't taken for the next game" with scenarios {
+  with_server(() => {
+    players = ["ann", "bob", "cat"]
+    _ = start_game(players)
+    for _ in 0..4 {
+      for player in players { _ = send(player, "weigh hill") }
+      wait(11s)
+    }
+
+    for player in players { _ = send(player, "weigh hill") }
+    expect receive("bob").contains("The game goes to")
+    _ = send("cat", "start")
+    expect send("bob", "clear outfall").starts_with("The game hasn't started.")
+
+    wait(10s)
+    expect receive("bob") == ""
+    _ = send("cat", "start")
+    briefing = receive("bob")
+    expect briefing.contains("Storm 1 of 5") and not briefing.contains("\n>")
+  })
+}
+
 test "a storm breaks at its deadline, and a late order isn't taken for the next" with scenarios {
   with_server(() => {
     expect start_game(["ann", "bob", "cat"])[0].contains("The storm breaks in 90 seconds")
