@@ -39,7 +39,8 @@ pub type Town {
   spare_talk: List<Bucket> = [],  // The allowances of those who left, which newcomers take over.
   players: List<Player> = [],     // Those who are still connected.
   game: Game? = none,
-  deadline: MonotonicTime? = none,  // When the game next moves on by itself.
+  deadline: MonotonicTime? = none,    // When the game next moves on by itself.
+  last_break: MonotonicTime? = none,  // When a storm last broke, in this game or an earlier one.
 }
   // No two players have the same name.
   claim every i in 0..@players.size {
@@ -48,6 +49,16 @@ pub type Town {
 
   // A game never waits without a deadline.
   claim @game is none or @deadline is not none
+
+  // Between a game's storms, that deadline leaves 10 seconds after the last one.
+  claim if @game is not none and @coming_storm() is none {
+    @deadline is some(due) and @has_paused_by(due)
+  }
+
+  // No other method forecasts or breaks a storm, and these three each claim `keeps_pause`.
+  claim every pub method except [act, leave, keep_time] {
+    @coming_storm() == (old self).coming_storm() and @last_break == old @last_break
+  }
 
   claim every pub method { @time_to_order == old @time_to_order }
 
@@ -75,6 +86,21 @@ spec fn Town.carries_on_game(self, before: Town) -> Bool {
 // The number of the storm that has been forecast and hasn't broken yet.
 spec fn Town.coming_storm(self) -> Int? {
   if @game is some(game) and game.is_planning() { game.storm } else { none }
+}
+
+spec fn Town.has_paused_by(self, time: MonotonicTime) -> Bool {
+  if @last_break is some(broke) { time >= broke + 10s }
+}
+
+// If a storm has broken since `before`, that's remembered. If one has been forecast, it's at least
+// 10 seconds since the last one broke.
+spec fn Town.keeps_pause(self, before: Town, now: MonotonicTime) -> Bool {
+  if before.coming_storm() is not none and @coming_storm() is none {
+    @last_break == now
+  } else {
+    @last_break == before.last_break
+      and (@coming_storm() == before.coming_storm() or before.has_paused_by(now))
+  }
 }
 
 // If a storm has been forecast since `before`, its players have just the time to order.
@@ -142,6 +168,7 @@ pub fn Town.join(edit self, name: Name, now: MonotonicTime) fails Refusal {
 
 pub fn Town.leave(edit self, name: Name, now: MonotonicTime) {
   claim @has_waited_for_others(old self, name)
+  claim @keeps_pause(old self, now)
 
   @spare_talk.push(@player(name).talk)
   @players.retain(player => player.name != name)
@@ -153,6 +180,7 @@ pub fn Town.act(edit self, name: Name, action: Action, now: MonotonicTime) {
   claim @allows_time_to_order(old self, now)
   claim @tells_only_briefings(old self, "{name} has started the game.\n", now)
   claim @has_waited_for_others(old self, name)
+  claim @keeps_pause(old self, now)
   claim if action is :say(_) { @tells_others_only_speech(old self, name) }
 
   match action {
@@ -169,6 +197,7 @@ pub fn Town.is_due(self, now: MonotonicTime) -> Bool { @deadline is some(due) an
 pub fn Town.keep_time(edit self, now: MonotonicTime) {
   claim @allows_time_to_order(old self, now)
   claim @tells_only_briefings(old self, "", now)
+  claim @keeps_pause(old self, now)
 
   // A storm breaks if its deadline has come, whatever its players have done, and otherwise waits.
   claim if (old self).coming_storm() is not none {
@@ -250,6 +279,8 @@ fn Town.break_storm(edit self, now: MonotonicTime) {
   claim @carries_on_game(old self)
 
   report = @running_game().break_storm()
+  @last_break = now
+  @deadline = now + pause
   game = @running_game()
   for edit player in @players {
     player.outbox.add("\n=== Storm {game.storm} breaks ===\n")
@@ -257,7 +288,6 @@ fn Town.break_storm(edit self, now: MonotonicTime) {
   }
 
   if game.is_over() { return @end_game() }
-  @deadline = now + pause
   @tell_everyone("The next forecast comes in {@time_left(now)}.\n")
 }
 
