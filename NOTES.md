@@ -7,7 +7,6 @@
 - **What if districts are equally dry?** Each of them scores.
 - **Should an order count if it's a moment late?** It does for up to a quarter of a second, until the next check of the deadline. Nothing has been revealed by then. The alternative is to check at each command.
 - **Should strangers be kept out of a town?** Anyone who knows its name can fill its places, use up its arrivals or start its game. The remedy today is to agree on another name. The alternative is a host or a password.
-- **Should there be a pause after the last storm?** There's none. If someone types `start` at once, an order that just missed the last storm is taken for the new game's first, and can still be changed.
 
 ## Rules that must always hold
 1. All the rain is accounted for in whole units: in the pipes, on the streets or in the river.
@@ -19,6 +18,7 @@
 7. Nobody can hold a storm past its deadline by going quiet, leaving or anything else that they do.
 8. Whatever the others keep doing, I'm sent only a few lines a second that I didn't ask for.
 9. Every line that another player wrote begins with their name, and fits on one row of an 80-column terminal.
+10. After any storm breaks, my town forecasts no other for 10 seconds.
 
 ## Other rules
 - Districts are given out in the order that players joined: Alder, Birch, Cedar, Daisy and Elder.
@@ -31,7 +31,9 @@
 - There's a pause of 10 seconds between storms, in which orders are refused.
 - The most points win, and then the least flooding in all. Districts that are equal in both share the win.
 - Nobody can join or rejoin a game that has begun. The district of a player who leaves keeps its order for that storm, and can still score and win.
-- After a game, the players stay in their town and can start another. A town goes when its last player does.
+- After a game, the players stay in their town, and can start another 10 seconds after its last storm broke. Joining, leaving, talking and orders neither lengthen nor shorten that pause, and nothing is announced when it ends.
+- In that pause, the roll call says ``In N seconds, type `start` to play.`` in place of ``Type `start` to play.``, with N rounded up. `start` gives just its sender the roll call, and isn't remembered.
+- A town goes when its last player does, even in a pause. A new town's first game needs no wait.
 - A player's or a town's name is 1 to 12 ASCII letters or digits, and capitals make no difference. Anyone who knows a town's name can join it.
 - A town admits ten players at once, and then one every 2 seconds. A refused `join` doesn't count.
 - A message goes out as one to five lines, with nothing between them. Each begins `<name> `, and has at most 64 bytes after that. Runs of ASCII spaces become one, each line takes as many whole words as fit, and the space at a break is dropped.

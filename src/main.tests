@@ -167,15 +167,19 @@ test "a game ends after five storms, and the town can play again" with scenarios
   })
 }
 
+// Returns with the fifth storm forecast, and no orders given for it.
+fn play_four_storms(players: [Str]) {
+  _ = start_game(players)
+  for _ in 0..4 {
+    for player in players { _ = send(player, "weigh hill") }
+    wait(11s)
+  }
+}
+
 test "an order that just misses the last storm isn't taken for the next game" with scenarios {
   with_server(() => {
     players = ["ann", "bob", "cat"]
-    _ = start_game(players)
-    for _ in 0..4 {
-      for player in players { _ = send(player, "weigh hill") }
-      wait(11s)
-    }
-
+    play_four_storms(players)
     for player in players { _ = send(player, "weigh hill") }
     expect receive("bob").contains("The game goes to")
     _ = send("cat", "start")
@@ -186,6 +190,23 @@ test "an order that just misses the last storm isn't taken for the next game" wi
     _ = send("cat", "start")
     briefing = receive("bob")
     expect briefing.contains("Storm 1 of 5") and not briefing.contains("\n>")
+  })
+}
+
+test "a game that a leaver or the deadline ends has its pause, which goes with the town"
+    with scenarios {
+  with_server(() => {
+    players = ["ann", "bob", "cat", "dan"]
+    play_four_storms(players)
+    for player in players[..3] { _ = send(player, "weigh hill") }
+    has_left = each(false, true)
+    if has_left { close("dan") } else { wait(90s) }
+    expect receive("ann").ends_with(". In 10 seconds, type `start` to play.\n")
+    expect send("ann", "start").ends_with("seconds, type `start` to play.\n")
+
+    for player in players[..3] { close(player) }
+    if not has_left { close("dan") }
+    expect start_game(["eve", "fay", "gus"])[0].contains("Storm 1 of 5")
   })
 }
 

@@ -10,7 +10,7 @@ import ./screens
 import ./speech { is_speech }
 
 // The pause after a storm gives players time to read the report. It also means that an order which
-// just misses one storm is refused, and isn't taken for the next.
+// just misses one storm is refused, and isn't taken for the next, even in a new game.
 const pause = 10s
 
 // Without this, one player's talk could scroll the drains off the others' screens. It counts lines.
@@ -92,6 +92,10 @@ spec fn Town.has_paused_by(self, time: MonotonicTime) -> Bool {
   if @last_break is some(broke) { time >= broke + 10s }
 }
 
+spec fn Town.is_ready_to_start(self, now: MonotonicTime) -> Bool {
+  @game is none and @players.size >= 3 and @has_paused_by(now)
+}
+
 // If a storm has broken since `before`, that's remembered. If one has been forecast, it's at least
 // 10 seconds since the last one broke.
 spec fn Town.keeps_pause(self, before: Town, now: MonotonicTime) -> Bool {
@@ -151,6 +155,8 @@ pub table Refusal | advice: Str {
 }
 
 pub fn Town.new(time_to_order: Duration, now: MonotonicTime) -> Town {
+  claim result.last_break is none
+
   Town { time_to_order, arrivals: Bucket.full(arrival_limit, now) }
 }
 
@@ -163,7 +169,7 @@ pub fn Town.join(edit self, name: Name, now: MonotonicTime) fails Refusal {
   if @arrivals.try_take(arrival_limit, now) is not :allowed { fail Refusal.too_busy }
   talk = @spare_talk.pop() else Bucket.full(talk_limit, now)
   @players.push(Player { name, talk })
-  @tell_everyone("{name} has joined. {@roll_call()}\n")
+  @tell_everyone("{name} has joined. {@roll_call(now)}\n")
 }
 
 pub fn Town.leave(edit self, name: Name, now: MonotonicTime) {
@@ -172,7 +178,7 @@ pub fn Town.leave(edit self, name: Name, now: MonotonicTime) {
 
   @spare_talk.push(@player(name).talk)
   @players.retain(player => player.name != name)
-  @tell_everyone("{name} has left. {@roll_call()}\n")
+  @tell_everyone("{name} has left. {@roll_call(now)}\n")
   @break_storm_if_all_ordered(now)
 }
 
@@ -181,6 +187,7 @@ pub fn Town.act(edit self, name: Name, action: Action, now: MonotonicTime) {
   claim @tells_only_briefings(old self, "{name} has started the game.\n", now)
   claim @has_waited_for_others(old self, name)
   claim @keeps_pause(old self, now)
+  claim if action is :start and (old self).is_ready_to_start(now) { @coming_storm() == 1 }
   claim if action is :say(_) { @tells_others_only_speech(old self, name) }
 
   match action {
@@ -223,8 +230,13 @@ fn Town.say(edit self, name: Name, message: Str, now: MonotonicTime) {
 }
 
 fn Town.start(edit self, name: Name, now: MonotonicTime) {
+  claim @tells_only_briefings(old self, "{name} has started the game.\n", now)
+
   if @game is not none { return @tell(name, "The game has already started.\n") }
-  if @players.size < min_districts { return @tell(name, "{@roll_call()}\n") }
+  if @players.size < min_districts or @pause_left(now) is not none {
+    return @tell(name, "{@roll_call(now)}\n")
+  }
+
   @tell_everyone("{name} has started the game.\n")
   @game = Game(@names())
   @deadline = now
@@ -245,8 +257,9 @@ fn Town.forecast_storm(edit self, now: MonotonicTime) {
 // The others hear only that a player has given an order, and not if they change it.
 fn Town.give_order(edit self, name: Name, verb: Str, target: Str, now: MonotonicTime) {
   claim @carries_on_game(old self)
+  claim @keeps_pause(old self, now)
 
-  edit game = @game else return @tell(name, "The game hasn't started. {@roll_call()}\n")
+  edit game = @game else return @tell(name, "The game hasn't started. {@roll_call(now)}\n")
   is_first = not game.has_ordered(name)
   wording = game.give_order(name, verb, target) catch refusal {
     return @tell(name, "{refusal.advice}\n")
@@ -269,6 +282,9 @@ fn Town.break_storm_if_all_ordered(edit self, now: MonotonicTime) {
     identical(self, old self)
   }
 
+  claim @carries_on_game(old self)
+  claim @keeps_pause(old self, now)
+
   if @game?.is_planning() == true and @yet_to_order().is_empty() { @break_storm(now) }
 }
 
@@ -277,6 +293,7 @@ fn Town.break_storm(edit self, now: MonotonicTime) {
   proved require (@deadline is some(due) and now >= due)
     or (@game is some(planned) and every player in @players { planned.has_ordered(player.name) })
   claim @carries_on_game(old self)
+  claim @last_break == now
 
   report = @running_game().break_storm()
   @last_break = now
@@ -287,20 +304,20 @@ fn Town.break_storm(edit self, now: MonotonicTime) {
     player.outbox.add(screens.aftermath(report, game.seat(player.name), game.players, game.totals))
   }
 
-  if game.is_over() { return @end_game() }
+  if game.is_over() { return @end_game(now) }
   @tell_everyone("The next forecast comes in {@time_left(now)}.\n")
 }
 
-fn Town.end_game(edit self) {
+fn Town.end_game(edit self, now: MonotonicTime) {
   game = @game.take() else panic("only a game can end")
   @deadline = none
   @tell_everyone("\n=== The sky clears ===\n{screens.standings(game.players, game.totals)}")
-  @tell_everyone("{screens.winners(game.players, game.totals)}{@roll_call()}\n")
+  @tell_everyone("{screens.winners(game.players, game.totals)}{@roll_call(now)}\n")
 }
 
 // What `look` shows.
 fn Town.situation(self, name: Name, now: MonotonicTime) -> Text {
-  game = @game else return "{@roll_call()}\n"
+  game = @game else return "{@roll_call(now)}\n"
   view = game.view(name) else {
     standings = screens.standings(game.players, game.totals)
     return "{standings}The next forecast comes in {@time_left(now)}.\n"
@@ -314,15 +331,28 @@ fn Town.time_left(self, now: MonotonicTime) -> Text {
   due = @deadline else panic("a game has a deadline")
 
   // The deadline may have passed since the last `keep_time`.
-  max((due - now).ms(), 0).ceil_div(1000).with_noun("second", "seconds")
+  in_seconds(max(due - now, 0s))
 }
 
-fn Town.roll_call(self) -> Text {
+// How much remains of the pause after the last storm, if any does.
+fn Town.pause_left(self, now: MonotonicTime) -> Duration? {
+  ends = (try @last_break) + pause
+  if now < ends { ends - now } else { none }
+}
+
+// This rounds up.
+fn in_seconds(time: Duration) -> Text {
+  time.micros().ceil_div(1_000_000).with_noun("second", "seconds")
+}
+
+fn Town.roll_call(self, now: MonotonicTime) -> Text {
   present = "In town: {@names().join(", ")}."
   missing = min_districts - @players.size
   if @game is not none { return present }
   if missing > 0 {
     "{present} A game needs {missing} more."
+  } else if @pause_left(now) is some(left) {
+    "{present} In {in_seconds(left)}, type `start` to play."
   } else {
     "{present} Type `start` to play."
   }
