@@ -1,12 +1,7 @@
 # Notes
 
 ## Open questions about the spec
-- **What shape is the network?** The spec says only that it branches. Each district has a hill street and a quay street. A hill drains to the quays of two other districts, and each quay has an outfall to the river. So every seat is like every other, and your rain is someone else's trouble.
-- **May a player work anywhere in the town?** I took "look after a district" to mean no. A player gives one order for each storm, about their own district.
-- **How long is a game?** The spec describes one cloudburst. A game here is five, because one turns too much on luck.
-- **What if districts are equally dry?** Each of them scores.
-- **Should an order count if it's a moment late?** It does for up to a quarter of a second, until the next check of the deadline. Nothing has been revealed by then. The alternative is to check at each command.
-- **Should strangers be kept out of a town?** Anyone who knows its name can fill its places, use up its arrivals or start its game. The remedy today is to agree on another name. The alternative is a host or a password.
+None.
 
 ## Rules that must always hold
 1. All the rain is accounted for in whole units: in the pipes, on the streets or in the river.
@@ -21,20 +16,24 @@
 10. After any storm breaks, my town forecasts no other for 10 seconds.
 
 ## Other rules
+- The districts form a ring, and each has a hill street and a quay street. A hill drains to the quays of the next two districts, and each quay has an outfall to the river.
+- A game is five storms. A player gives one order for each, about their own district only.
+- If several districts tie for driest, each of them scores a point.
 - Districts are given out in the order that players joined: Alder, Birch, Cedar, Daisy and Elder.
 - Each storm deals covers of 1 to 4, mains of 2 to 5 and outfalls of 4 to 6. A district gets 16 to 18 units of rain, of which 7 to 15 fall on its hill. No order lasts beyond its storm.
 - Clearing makes a main 8 or an outfall 10, and weighing adds 2 to a cover. A closed gate beats a cleared main.
 - A cover holds as many units as it weighs, and they count as being in the pipes.
 - A hill's odd unit goes down its west main. Water backs up only to a strictly lighter cover, and between equal ones it takes the fuller main. What a main carried is counted after what backed up it.
 - An order can be changed until the storm breaks. The others hear that you've given one, but not that you've changed it. All rain and orders are shown afterward.
-- A storm breaks when everyone who is still connected has given an order, or at its deadline. Deadlines are checked four times a second, and an order still counts until then. A district with no order does nothing.
+- A storm breaks when everyone who is still connected has given an order, or at its deadline. Deadlines are checked four times a second, and a late order still counts until the next check. A district with no order does nothing.
 - There's a pause of 10 seconds between storms, in which orders are refused.
 - The most points win, and then the least flooding in all. Districts that are equal in both share the win.
 - Nobody can join or rejoin a game that has begun. The district of a player who leaves keeps its order for that storm, and can still score and win.
 - After a game, the players stay in their town, and can start another 10 seconds after its last storm broke. Joining, leaving, talking and orders neither lengthen nor shorten that pause, and nothing is announced when it ends.
 - In that pause, the roll call says ``In N seconds, type `start` to play.`` in place of ``Type `start` to play.``, with N rounded up. `start` gives just its sender the roll call, and isn't remembered.
 - A town goes when its last player does, even in a pause. A new town's first game needs no wait.
-- A player's or a town's name is 1 to 12 ASCII letters or digits, and capitals make no difference. Anyone who knows a town's name can join it.
+- A player's or a town's name is 1 to 12 ASCII letters or digits, and capitals make no difference.
+- A town is open to anyone who knows its name. It has no host or password, so any of them can take a place, use up its arrivals or start its game.
 - A town admits ten players at once, and then one every 2 seconds. A refused `join` doesn't count.
 - A message goes out as one to five lines, with nothing between them. Each begins `<name> `, and has at most 64 bytes after that. Runs of ASCII spaces become one, each line takes as many whole words as fit, and the space at a break is dropped.
 - A word of over 64 bytes begins a new line, and is cut between characters, as late as fits. More words may follow its last piece. A character is a Unicode code point, so a cut may part a letter from a combining accent.
