@@ -169,10 +169,21 @@ def check_report(report, storm, flooded, orders, floods, points):
     assert on_streets == sum(floods) and pipes + on_streets == sum(storm.water.values()), report
 
 
+async def say_longest_lines(players):
+    """Both lines have 400 bytes. Each invalid byte of the first becomes a character of three."""
+    players[0].writer.write(b"say " + b"\xff" * 396 + b"\n")
+    await players[0].read_until("That message is too long")
+    players[0].send(("say " + "x" * 320).ljust(400))
+    for player in players:
+        for _ in range(5):
+            assert (await player.read_until("<p0>")).splitlines()[-1] == "<p0> " + "x" * 64
+
+
 async def play(town, size):
     players = [await Player().join(f"p{seat}", town) for seat in range(size)]
     districts = DISTRICTS[:size]
     points, totals = [0] * size, [0] * size
+    await say_longest_lines(players)
     players[-1].send("start")
     for _ in range(5):
         briefings = [await player.read_until("The storm breaks in") for player in players]
@@ -197,6 +208,7 @@ async def play(town, size):
     winners = [player.name for player, rank in zip(players, ranks) if rank == min(ranks)]
     for player in players:
         assert re.findall(r"\((\w+)\)", await player.read_until("The game goes to")) == winners
+        assert (await player.read_until("In town")).endswith(". In 10 seconds, type `start` to play.\n")
         player.send("quit")
         await player.read_until("Goodbye.")
         player.writer.close()
