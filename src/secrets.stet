@@ -51,6 +51,8 @@ pub fn action_keeps_secrets(
   proof briefing_keeps_secrets(a, b, viewer, now)
   a.act(actor, action, now)
   b.act(actor, action, now)
+
+  // The search is much shorter if it takes `looks_alike` a part at a time.
   prove if action is :start { a.looks_alike(b, viewer) }
   prove a.deadline == b.deadline
   prove a.game is some(game) and b.game is some(other) and game.looks_alike(other, viewer)

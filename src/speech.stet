@@ -35,6 +35,7 @@ pub fn sign(lines: [Text], speaker: Name) -> Text {
 
   var text = ""
   for line in lines {
+    // Each line that's added keeps this true.
     invariant is_speech(text, speaker)
 
     proof speech_grows(text, speaker, line)
@@ -58,14 +59,7 @@ proof fn speech_grows(text: [u8], speaker: Name, line: [u8]) {
   require is_speech(text, speaker), fits(line)
   claim is_speech(text + "<{speaker}> " + line + "\n", speaker)
 
-  signed = "<{speaker}> ".bytes + line
-  prove not signed.has('\n')
-  parts_one(signed, '\n')
-  spec grown = text + signed + ['\n']
-  prove grown[..grown.size - 1] == text + signed
   if text.size > 0 {
-    earlier = text[..text.size - 1]
-    prove text + signed == earlier + ['\n'] + signed
-    parts_join(earlier, '\n', signed)
+    parts_join(text[..text.size - 1], '\n', "<{speaker}> ".bytes + line)
   }
 }
