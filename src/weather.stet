@@ -40,7 +40,7 @@ fn deal_drains() -> Drains {
 }
 
 // Districts get much the same total, so the secret is mostly where it falls.
-fn deal_rain() -> Rain {
+pub fn deal_rain() -> Rain {
   total = between(16, 18)
   hill = between(7, 15)
   Rain { hill, quay: total - hill }
