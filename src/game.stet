@@ -1,5 +1,7 @@
 // One game: a run of storms among the same players, and the scores so far.
+import ./bots
 import ./drains { Seat, max_districts, min_districts }
+import ./keepers { Keeper }
 import ./orders { Order }
 import ./plans { Plans, Report, View }
 import ./scores { Score }
@@ -7,10 +9,10 @@ import ./weather
 
 pub const storms_per_game = 5
 
-// `players` has a name for each district, and keeps it even if that player leaves. `storm` counts
-// from 1. There are no `plans` between a storm's breaking and the next one's forecast.
+// `players` has one for each district. `storm` counts from 1. There are no `plans` between a
+// storm's breaking and the next one's forecast.
 pub type Game {
-  pub readonly players: List<Text>,
+  pub readonly players: List<Keeper>,
   pub readonly totals: List<Score>,
   pub readonly storm: Int = 0,
   plans: Plans? = none,
@@ -18,15 +20,23 @@ pub type Game {
   claim min_districts <= @players.size <= max_districts and @totals.size == @players.size
 
   // Nobody changes district, and nothing but a storm changes the scores.
-  claim every method { @players == old @players }
+  claim every method { @keeps_districts(old self) }
+  claim every method except [hand_to_stand_in] { @players == old @players }
   claim every method except [break_storm] { @totals == old @totals }
+
+// Each district has the player that it had, or else that person's stand-in.
+pub spec fn Game.keeps_districts(self, before: Game) -> Bool {
+  @players.size == before.players.size and every seat, was in before.players {
+    @players[seat] == was or (was is :person(name) and @players[seat] == :stand_in(name))
+  }
+}
 
 pub table Refusal | advice: Str {
   between_storms  | "Too late: that storm has broken. Wait for the next forecast."
   no_such_order   | "That isn't one of your orders. Type `look` to see them."
 }
 
-pub fn Game.new(take players: List<Text>) -> Game {
+pub fn Game.new(take players: List<Keeper>) -> Game {
   require min_districts <= players.size <= max_districts
   claim every total in result.totals { total.points == 0 and total.flooded == 0 }
 
@@ -34,8 +44,10 @@ pub fn Game.new(take players: List<Text>) -> Game {
 }
 
 pub fn Game.seat(self, player: Str) -> Seat {
-  @players.find_where(name => name == player) else panic("nobody joins a game that has begun")
+  @players.find_where(it => it.is_person(player)) else panic("nobody joins a game that has begun")
 }
+
+pub fn Game.names(self) -> List<Text> { @players.map(player => player.name()) }
 
 pub fn Game.is_planning(self) -> Bool { @plans is not none }
 
@@ -46,6 +58,21 @@ pub fn Game.forecast_storm(edit self) {
 
   @storm += 1
   @plans = Plans(weather.deal(@players.size))
+  for seat in 0..@players.size { @consult_bot(seat) }
+}
+
+// A bot takes this person's district for the rest of the game.
+pub fn Game.hand_to_stand_in(edit self, player: Str) {
+  seat = @seat(player)
+  @players[seat] = :stand_in(player)
+  @consult_bot(seat)
+}
+
+// If a bot has this district, and the coming storm has no order from it yet, the bot gives one.
+fn Game.consult_bot(edit self, seat: Seat) {
+  skill = @players[seat].skill() else return
+  edit plans = @plans else return
+  if not plans.has_ordered(seat) { plans.give(seat, bots.choose(skill, plans.view(seat))) }
 }
 
 pub fn Game.view(self, player: Str) -> View? { @plans?.view(@seat(player)) }
@@ -60,7 +87,7 @@ pub fn Game.yet_to_order(self, players: [Text]) -> List<Text> {
 
 pub spec fn Game.has_order_from(self, player: Str) -> Bool {
   @plans is some(plans)
-    and @players.find_where(name => name == player) is some(seat)
+    and @players.find_where(it => it.is_person(player)) is some(seat)
     and plans.has_order_from(seat)
 }
 
@@ -76,7 +103,7 @@ pub spec fn Game.looks_alike(self, other: Game, viewer: Str) -> Bool {
 
 // Whether these words name one of this player's orders.
 pub spec fn Game.is_order(self, player: Str, verb: Str, target: Str) -> Bool {
-  @players.find_where(name => name == player) is some(seat)
+  @players.find_where(it => it.is_person(player)) is some(seat)
     and orders.find(verb, target, seat, @players.size) is not none
 }
 

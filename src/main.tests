@@ -523,3 +523,60 @@ test "a visitor is told what's wrong with a name, and can quit" with scenarios {
     expect send("ann", "quit") == "Goodbye.\n"
   })
 }
+
+// The player and the order in a district's row of a report.
+fn row_of(district: Str, report: Str) -> (Text, Text) {
+  row = report.lines().first_where(line => line.starts_with(district) and line.contains("+"))
+    else panic("a report has a row for each district")
+  words = row.words().list()
+  (words[1], words[3..words.size - 2].join(" "))
+}
+
+// In a town of three, a district can clear or close a main of either of the others.
+fn has_order(district: Str, player: Str, report: Str) -> Bool {
+  others = ["alder", "birch", "cedar"].filter(other => other != district.lower_ascii())
+  mains = others.flat_map(other => ["clear {other}", "close {other}"])
+  (mains + ["clear outfall", "weigh hill", "weigh quay"]).any(order => {
+    row_of(district, report) == (player, order)
+  })
+}
+
+test "a bot stands in for a dropped connection until the game ends" with scenarios {
+  with_server(() => {
+    _ = start_game(["ann", "bob", "cat"])
+    for player in ["ann", "cat"] { _ = send(player, "weigh hill") }
+    _ = receive("ann")
+    close("bob")
+    news = "bob has left, and a bot takes over Birch. In town: ann, cat.\n\n=== Storm 1 breaks"
+    var report = receive("cat")
+    expect report.starts_with(news) and receive("ann").starts_with(news)
+    expect has_order("Birch", "bob*", report)
+
+    for _ in 2..=5 {
+      wait(10s)
+      expect send("ann", "weigh hill").contains("main to Birch Quay (bob*)")
+      report = send("cat", "weigh hill")
+      expect has_order("Birch", "bob*", report)
+    }
+
+    (_, standings) = report.cut_text("=== The sky clears ===")
+    expect standings?.contains("\nBirch     bob*  ") == true
+    expect report.ends_with("\nIn town: ann, cat. A game needs 1 more.\n")
+  })
+}
+
+test "a leaver's order stands, and a bot takes over from one who leaves in a pause" with scenarios {
+  with_server(() => {
+    _ = start_game(["ann", "bob", "cat"])
+    _ = send("bob", "weigh quay\nquit")
+    _ = send("cat", "weigh hill")
+    expect row_of("Birch", send("ann", "weigh hill")) == ("bob*", "weigh quay")
+
+    _ = send("cat", "quit")
+    expect receive("ann") == "cat has left, and a bot takes over Cedar. In town: ann.\n"
+    wait(10s)
+    report = send("ann", "clear outfall")
+    expect report.contains("Storm 2 breaks") and row_of("Alder", report) == ("ann", "clear outfall")
+    expect has_order("Birch", "bob*", report) and has_order("Cedar", "cat*", report)
+  })
+}

@@ -1,6 +1,7 @@
 // The secrets of a storm that hasn't broken yet: each district's rain and order. They leave this
 // module in two ways only, as one player's `View` or in the `Report` once the storm breaks.
 import ./drains { Drains, Rain, Seat, max_districts, min_districts }
+import ./keepers { Keeper }
 import ./orders { Order }
 import ./water { Outcome }
 import ./weather { Forecast }
@@ -44,12 +45,12 @@ pub spec fn Plans.has_order_from(self, seat: Int) -> Bool {
 }
 
 // The two differ at most in the secrets of the districts that this player doesn't look after.
-pub spec fn Plans.look_alike(self, other: Plans, players: [Text], viewer: Str) -> Bool {
+pub spec fn Plans.look_alike(self, other: Plans, players: [Keeper], viewer: Str) -> Bool {
   @forecast.town == other.forecast.town
     and players.size == @orders.size
     and every seat in 0..players.size {
       (@orders[seat] is none) == (other.orders[seat] is none)
-        and if players[seat] == viewer {
+        and if players[seat].is_person(viewer) {
           @forecast.rain[seat] == other.forecast.rain[seat] and @orders[seat] == other.orders[seat]
         }
     }

@@ -4,8 +4,9 @@ part secrets
 
 import rate_limit { Bucket, BucketLimit }
 import ./command { Action, Name }
-import ./drains { max_districts, min_districts }
+import ./drains { district_name, max_districts, min_districts }
 import ./game { Game, storms_per_game }
+import ./keepers { Keeper }
 import ./screens
 import ./speech { is_speech }
 
@@ -75,7 +76,7 @@ pub type Town {
 spec fn Town.carries_on_game(self, before: Town) -> Bool {
   if before.game is some(was) {
     if @game is some(game) {
-      game.players == was.players
+      game.keeps_districts(was)
         and (game.totals == was.totals or (was.is_planning() and not game.is_planning()))
     } else {
       before.coming_storm() == 5
@@ -178,7 +179,13 @@ pub fn Town.leave(edit self, name: Name, now: MonotonicTime) {
 
   @spare_talk.push(@player(name).talk)
   @players.retain(player => player.name != name)
-  @tell_everyone("{name} has left. {@roll_call(now)}\n")
+  var news = "{name} has left"
+  if edit @game is some(game) {
+    news.add(", and a bot takes over {district_name(game.seat(name))}")
+    game.hand_to_stand_in(name)
+  }
+
+  @tell_everyone("{news}. {@roll_call(now)}\n")
   @break_storm_if_all_ordered(now)
 }
 
@@ -238,7 +245,7 @@ fn Town.start(edit self, name: Name, now: MonotonicTime) {
   }
 
   @tell_everyone("{name} has started the game.\n")
-  @game = Game(@names())
+  @game = Game(@names().map(it => Keeper.person(it)))
   @deadline = now
   @forecast_storm(now)
 }
@@ -301,7 +308,7 @@ fn Town.break_storm(edit self, now: MonotonicTime) {
   game = @running_game()
   for edit player in @players {
     player.outbox.add("\n=== Storm {game.storm} breaks ===\n")
-    player.outbox.add(screens.aftermath(report, game.seat(player.name), game.players, game.totals))
+    player.outbox.add(screens.aftermath(report, game.seat(player.name), game.names(), game.totals))
   }
 
   if game.is_over() { return @end_game(now) }
@@ -311,19 +318,19 @@ fn Town.break_storm(edit self, now: MonotonicTime) {
 fn Town.end_game(edit self, now: MonotonicTime) {
   game = @game.take() else panic("only a game can end")
   @deadline = none
-  @tell_everyone("\n=== The sky clears ===\n{screens.standings(game.players, game.totals)}")
-  @tell_everyone("{screens.winners(game.players, game.totals)}{@roll_call(now)}\n")
+  @tell_everyone("\n=== The sky clears ===\n{screens.standings(game.names(), game.totals)}")
+  @tell_everyone("{screens.winners(game.names(), game.totals)}{@roll_call(now)}\n")
 }
 
 // What `look` shows.
 fn Town.situation(self, name: Name, now: MonotonicTime) -> Text {
   game = @game else return "{@roll_call(now)}\n"
   view = game.view(name) else {
-    standings = screens.standings(game.players, game.totals)
+    standings = screens.standings(game.names(), game.totals)
     return "{standings}The next forecast comes in {@time_left(now)}.\n"
   }
 
-  "\n=== Storm {game.storm} of {storms_per_game} ===\n{screens.briefing(view, game.players)}"
+  "\n=== Storm {game.storm} of {storms_per_game} ===\n{screens.briefing(view, game.names())}"
     + "The storm breaks in {@time_left(now)}, or when everyone has given an order.\n"
 }
 

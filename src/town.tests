@@ -105,7 +105,7 @@ table Pause  | seconds: Int {
   nearly_all | 89
 }
 
-// A game as NOTES.md describes it. `given` is each district's order, as it was typed.
+// A game as NOTES.md describes it. `given` is each district's order, if a person typed it.
 data Model {
   is_here: List<Bool>,
   given: List<Text?>,
@@ -129,6 +129,10 @@ fn Model.move_on(edit self) -> Turn {
   :forecast
 }
 
+fn Model.name(self, seat: Seat) -> Text {
+  "{names[seat]}" + if @is_here[seat] { "" } else { "*" }
+}
+
 fn give(edit town: Town, edit model: Model, seat: Seat, pick: Pick, now: MonotonicTime) {
   if model.is_here.get(seat) != true { return }
   wording = orders.all[pick].wording(seat, model.given.size)
@@ -148,7 +152,12 @@ fn check_player(edit town: Town, model: Model, turn: Turn, seat: Seat, now: Mono
   if turn == :report {
     for other, given in model.given {
       row = news.lines().first_where(line => line.starts_with(district_name(other))) else ""
-      expect row.contains(names[other]) and row.contains(given else "(none)")
+      expect row.words().get(1) == model.name(other)
+      expect if given is none and not model.is_here[other] {
+        orders.all.any(order => row.contains(order.wording(other, model.given.size)))
+      } else {
+        row.contains(given else "(none)")
+      }
     }
   }
 
@@ -161,6 +170,12 @@ fn check_player(edit town: Town, model: Model, turn: Turn, seat: Seat, now: Mono
   }
 
   expect seen.contains("units on {district_name(seat)} Hill") == not model.has_broken
+  if not is_over {
+    neighbor = (seat + 1) % model.given.size
+    shown = model.name(neighbor)
+    expect seen.contains(if model.has_broken { " {shown} " } else { "({shown})" })
+  }
+
   marked = seen.lines().first_where(line => line.starts_with("> ")).map(line => line[2..17].trim())
   expect marked == if model.has_broken { none } else { model.given[seat] }
 }
@@ -367,4 +382,27 @@ test "coming, going and talking don't change the pause after a game" {
   expect read_news(edit town) == ["{present} {advice} `start` to play.\n", "", ""]
   town.act("dan", :start, broke + elapsed)
   expect read_news(edit town)[0].contains("Storm 1 of 5") == (elapsed >= 10s)
+}
+
+test "a district keeps its scores under a stand-in, who can win and is gone for the next game" {
+  // With the same rain and drains everywhere and no orders, every district scores.
+  var now = Clock.monotonic()
+  var town = with Random = RiggedRandom { high_draw: 0 } { started(4, now) }
+  with Random = RiggedRandom { high_draw: 0 } {
+    for _ in 0..8 {
+      now += 90s
+      town.keep_time(now)
+    }
+  }
+
+  totals = copy town.running_game().totals
+  town.act("bob", :order("clear", "outfall"), now)
+  town.leave("bob", now)
+  expect town.running_game().totals == totals and totals[1].points == 4
+  town.keep_time(now + 90s)
+  expect town.take_outbox("ann").text.contains("The game goes to Birch (bob*).")
+
+  town.join("bob", now + 100s)
+  town.act("bob", :start, now + 100s)
+  expect town.running_game().names() == ["ann", "cat", "dan", "bob"]
 }
