@@ -1,4 +1,5 @@
 // What a player can type.
+import ./bots { Skill }
 
 pub const max_name_size = 12
 
@@ -10,7 +11,13 @@ fn is_name(word: Str) -> Bool {
 }
 
 // What a player can do once they're in a town.
-pub type Action = start | order(verb: Text, target: Text) | look | say(Text)
+pub type Action =
+  | start
+  | order(verb: Text, target: Text)
+  | look
+  | say(Text)
+  | add_bot(Skill)
+  | remove_bot
 
 pub type Command = join(name: Name, town: Name) | act(Action) | help | rules | quit
 
@@ -26,6 +33,9 @@ pub fn parse(line: Str) -> Command fails Mistake {
     [verb, target] if verb is "clear" | "close" | "weigh" => :act(:order(verb, target))
     ["look"] => :act(:look)
     ["say", _, ..] => :act(:say(parse_message(line.trim()["say".size..].trim())))
+    ["add", "bot"] => :act(:add_bot(:sharp))
+    ["add", "bot", "easy"] => :act(:add_bot(:easy))
+    ["remove", "bot"] => :act(:remove_bot)
     ["help"] => :help
     ["rules"] => :rules
     ["quit"] => :quit
@@ -59,6 +69,9 @@ expect parse(" SAY  Trust me, Zoë ") == :act(:say("Trust me, Zoë"))
 expect parse("say hi\rDriest: me") fails :unprintable
 expect parse("say \u{1b}[2J") fails :unprintable
 expect parse("join") fails :not_a_command
+expect parse(" Add  Bot ") == :act(:add_bot(:sharp))
+expect parse("add bot hard") fails :not_a_command
+expect parse("join bob*") fails :bad_name
 
 test "no line makes the parser panic" (start: Text, rest: Text) {
   _ = parse(each(start, "say", " say ", "join ", "clear ") + rest) catch _ {}

@@ -10,6 +10,9 @@ pub const welcome = """
 
 pub const help = """
   join NAME [TOWN]  meet the others who name the same town (default: main)
+  add bot           add a computer player that plays to score (between games)
+  add bot easy      add one that gives its orders at random
+  remove bot        remove the newest bot
   start             begin a game, once three to five have joined
   clear DISTRICT    clear the main from your hill to that district's quay
   clear outfall     clear the pipe from your quay to the river
@@ -20,6 +23,8 @@ pub const help = """
   say MESSAGE       talk to the town (it doesn't have to be true)
   rules, help, quit
   One letter will do for an order's target, as in `clear b`.
+  Bots count toward the three and the five, and know only what a person would.
+  If you leave a game, a bot takes over your district until it ends.
 
   """
 

@@ -73,7 +73,8 @@ test "a game needs three players, and takes nobody once it has started" with sce
   with_server(() => {
     expect send("ann", "start").ends_with("Join a town first: join NAME [TOWN]\n")
     gather(["ann", "bob"])
-    expect send("ann", "start") == "In town: ann, bob. A game needs 1 more.\n"
+    expect send("ann", "start")
+      == "In town: ann, bob. A game needs 1 more. Wait, or type `add bot`.\n"
     expect send("ann", "weigh hill").starts_with("The game hasn't started.")
 
     gather(["cat"])
@@ -390,7 +391,7 @@ test "someone who keeps joining and leaving can't drive out a slow reader" with 
     gather(["ann"])
     for visit in 0..700 { drop_in("visit{visit}") }
     expect not receive("ann").contains("You fell too far behind.")
-    expect send("ann", "look") == "In town: ann. A game needs 2 more.\n"
+    expect send("ann", "look") == "In town: ann. A game needs 2 more. Wait, or type `add bot`.\n"
   })
 }
 
@@ -480,7 +481,7 @@ test "news arrives wherever a line is split, and the line is answered once" with
     }
 
     expect send("ann", line[split..] + "look")
-      == answer + "In town: ann, bob. A game needs 1 more.\n"
+      == answer + "In town: ann, bob. A game needs 1 more. Wait, or type `add bot`.\n"
   })
 }
 
@@ -561,7 +562,7 @@ test "a bot stands in for a dropped connection until the game ends" with scenari
 
     (_, standings) = report.cut_text("=== The sky clears ===")
     expect standings?.contains("\nBirch     bob*  ") == true
-    expect report.ends_with("\nIn town: ann, cat. A game needs 1 more.\n")
+    expect report.ends_with("\nIn town: ann, cat. A game needs 1 more. Wait, or type `add bot`.\n")
   })
 }
 
@@ -578,5 +579,105 @@ test "a leaver's order stands, and a bot takes over from one who leaves in a pau
     report = send("ann", "clear outfall")
     expect report.contains("Storm 2 breaks") and row_of("Alder", report) == ("ann", "clear outfall")
     expect has_order("Birch", "bob*", report) and has_order("Cedar", "cat*", report)
+  })
+}
+
+const or_add_bot = "Wait, or type `add bot`.\n"
+const type_start = "Type `start` to play.\n"
+
+test "bots are added at the end of the roll, under names that no person can have" with scenarios {
+  with_server(() => {
+    _ = receive("ann")
+    expect send("ann", "add bot") == "Join a town first: join NAME [TOWN]\n"
+    expect send("ann", "join ann")
+      == "ann has joined. In town: ann. A game needs 2 more. Wait, or type `add bot`.\n"
+    expect send("ann", "remove bot") == "There's no bot to remove.\n"
+    expect send("ann", "add bot")
+      == "bot-1 has joined. In town: ann, bot-1. A game needs 1 more. {or_add_bot}"
+    expect send("ann", "ADD BOT EASY")
+      == "easybot-2 has joined. In town: ann, bot-1, easybot-2. {type_start}"
+    expect send("visitor", "join bot-1").ends_with("A name is 1 to 12 letters or digits.\n")
+  })
+}
+
+test "one person plays a whole game with bots, which stay for the next" with scenarios {
+  with_server(() => {
+    gather(["ann"])
+    briefing = send("ann", "add bot\nadd bot easy\nstart")
+    expect briefing.contains("main to Birch Quay (bot-1)")
+    expect briefing.contains("main to Cedar Quay (easybot-2)")
+    for line in ["add bot", "remove bot"] {
+      expect send("ann", line) == "Wait until this game ends.\n"
+    }
+
+    var report = ""
+    for storm in 1..=5 {
+      wait(10s)
+      _ = receive("ann")
+      report = send("ann", "weigh hill")
+      expect report.starts_with("Your secret order: weigh hill.\n\n=== Storm {storm} breaks")
+      expect has_order("Birch", "bot-1", report) and has_order("Cedar", "easybot-2", report)
+    }
+
+    expect report.ends_with(
+      "\nIn town: ann, bot-1, easybot-2. In 10 seconds, type `start` to play.\n"
+    )
+    expect send("ann", "remove bot")
+      == "easybot-2 has left. In town: ann, bot-1. A game needs 1 more. {or_add_bot}"
+    expect send("ann", "add bot\nstart").count("In 10 seconds, type `start` to play.\n") == 2
+  })
+}
+
+test "a person who joins a full town displaces its newest bot" with scenarios {
+  with_server(() => {
+    gather(["ann"])
+    _ = send("ann", "add bot\n".repeat(4))
+    expect send("ann", "add bot") == "The town is full.\n"
+    expect send("bob", "join ann").ends_with("That name is taken.\n")
+    expect receive("ann") == ""
+
+    joined = "bob has joined. In town: ann, bot-1, bot-2, bot-3, bob. {type_start}"
+    expect send("bob", "join bob") == joined
+    expect receive("ann")
+      == "bot-4 has left. In town: ann, bot-1, bot-2, bot-3. {type_start}{joined}"
+    expect forecast_in(send("bob", "start")).contains("on Elder Hill")
+  })
+}
+
+test "adding a bot uses one of the town's arrivals" with scenarios {
+  with_server(() => {
+    gather(["ann"])
+    added = "bot-1 has joined. In town: ann, bot-1. A game needs 1 more. {or_add_bot}"
+    removed = "bot-1 has left. In town: ann. A game needs 2 more. {or_add_bot}"
+    expect send("ann", "add bot\nremove bot\n".repeat(9) + "add bot")
+      == (added + removed).repeat(9) + "Too many have just come and gone. Try again soon.\n"
+    wait(2s)
+    expect send("ann", "add bot") == added
+  })
+}
+
+test "a storm waits for a quiet person, who gets no stand-in, and not for a bot" with scenarios {
+  with_server(() => {
+    gather(["ann", "bob"])
+    _ = send("ann", "add bot\nstart")
+    _ = receive("bob")
+    waiting = "ann has given an order. Waiting for bob.\n"
+    expect send("ann", "weigh hill") == "Your secret order: weigh hill.\n{waiting}"
+    wait(88s)
+    expect receive("bob") == waiting
+
+    wait(2s)
+    report = receive("bob")
+    expect row_of("Birch", report) == ("bob", "(none)") and has_order("Cedar", "bot-1", report)
+  })
+}
+
+test "a town's bots and game go with its last person" with scenarios {
+  with_server(() => {
+    gather(["ann"])
+    _ = receive("dan")
+    expect send("ann", "add bot\nadd bot\nstart\nquit").contains("Storm 1 of 5")
+    expect send("dan", "join dan")
+      == "dan has joined. In town: dan. A game needs 2 more. {or_add_bot}"
   })
 }

@@ -3,6 +3,7 @@
 part secrets
 
 import rate_limit { Bucket, BucketLimit }
+import ./bots { Skill }
 import ./command { Action, Name }
 import ./drains { district_name, max_districts, min_districts }
 import ./game { Game, storms_per_game }
@@ -38,7 +39,8 @@ pub type Town {
   time_to_order: Duration,
   arrivals: Bucket,
   spare_talk: List<Bucket> = [],  // The allowances of those who left, which newcomers take over.
-  players: List<Player> = [],     // Those who are still connected.
+  players: List<Player> = [],  // The people who are still connected.
+  roll: List<Keeper> = [],  // Those people and the bots that were added, in the order they came.
   game: Game? = none,
   deadline: MonotonicTime? = none,    // When the game next moves on by itself.
   last_break: MonotonicTime? = none,  // When a storm last broke, in this game or an earlier one.
@@ -94,7 +96,7 @@ spec fn Town.has_paused_by(self, time: MonotonicTime) -> Bool {
 }
 
 spec fn Town.is_ready_to_start(self, now: MonotonicTime) -> Bool {
-  @game is none and @players.size >= 3 and @has_paused_by(now)
+  @game is none and @roll.size >= 3 and @has_paused_by(now)
 }
 
 // If a storm has broken since `before`, that's remembered. If one has been forecast, it's at least
@@ -165,11 +167,20 @@ pub fn Town.is_empty(self) -> Bool { @players.is_empty() }
 
 pub fn Town.join(edit self, name: Name, now: MonotonicTime) fails Refusal {
   if @game is not none { fail Refusal.game_under_way }
-  if @players.size >= max_districts { fail Refusal.town_full }
+  if @is_full() and @newest_bot() is none { fail Refusal.town_full }
   if @players.any(player => player.name == name) { fail Refusal.name_taken }
   if @arrivals.try_take(arrival_limit, now) is not :allowed { fail Refusal.too_busy }
+  if @is_full() { @dismiss_newest_bot(now) }
   talk = @spare_talk.pop() else Bucket.full(talk_limit, now)
   @players.push(Player { name, talk })
+  @enroll(:person(name), now)
+}
+
+fn Town.is_full(self) -> Bool { @roll.size >= max_districts }
+
+fn Town.enroll(edit self, take keeper: Keeper, now: MonotonicTime) {
+  name = keeper.name()
+  @roll.push(keeper)
   @tell_everyone("{name} has joined. {@roll_call(now)}\n")
 }
 
@@ -179,6 +190,7 @@ pub fn Town.leave(edit self, name: Name, now: MonotonicTime) {
 
   @spare_talk.push(@player(name).talk)
   @players.retain(player => player.name != name)
+  @roll.retain(keeper => not keeper.is_person(name))
   var news = "{name} has left"
   if edit @game is some(game) {
     news.add(", and a bot takes over {district_name(game.seat(name))}")
@@ -202,6 +214,8 @@ pub fn Town.act(edit self, name: Name, action: Action, now: MonotonicTime) {
     :order(verb, target) => @give_order(name, verb, target, now)
     :say(message) => @say(name, message, now)
     :look => @tell(name, @situation(name, now))
+    :add_bot(skill) => @add_bot(name, skill, now)
+    :remove_bot => @remove_bot(name, now)
   }
 }
 
@@ -236,16 +250,41 @@ fn Town.say(edit self, name: Name, message: Str, now: MonotonicTime) {
   }
 }
 
+fn Town.add_bot(edit self, name: Name, skill: Skill, now: MonotonicTime) {
+  if @game is not none { return @tell(name, "Wait until this game ends.\n") }
+  if @is_full() { return @tell(name, "The town is full.\n") }
+  if @arrivals.try_take(arrival_limit, now) is not :allowed {
+    return @tell(name, "Too many have just come and gone. Try again soon.\n")
+  }
+
+  @enroll(:bot(skill, @roll.count(keeper => keeper is :bot(_, _)) + 1), now)
+}
+
+fn Town.remove_bot(edit self, name: Name, now: MonotonicTime) {
+  if @game is not none { return @tell(name, "Wait until this game ends.\n") }
+  if @newest_bot() is none { return @tell(name, "There's no bot to remove.\n") }
+  @dismiss_newest_bot(now)
+}
+
+// Its place in the roll.
+fn Town.newest_bot(self) -> Int? { @roll.find_last_where(keeper => keeper is :bot(_, _)) }
+
+// Only the newest ever leaves, so the others keep their numbers.
+fn Town.dismiss_newest_bot(edit self, now: MonotonicTime) {
+  bot = @roll.remove(@newest_bot() else panic("the town has a bot"))
+  @tell_everyone("{bot.name()} has left. {@roll_call(now)}\n")
+}
+
 fn Town.start(edit self, name: Name, now: MonotonicTime) {
   claim @tells_only_briefings(old self, "{name} has started the game.\n", now)
 
   if @game is not none { return @tell(name, "The game has already started.\n") }
-  if @players.size < min_districts or @pause_left(now) is not none {
+  if @roll.size < min_districts or @pause_left(now) is not none {
     return @tell(name, "{@roll_call(now)}\n")
   }
 
   @tell_everyone("{name} has started the game.\n")
-  @game = Game(@names().map(it => Keeper.person(it)))
+  @game = Game(@roll)
   @deadline = now
   @forecast_storm(now)
 }
@@ -353,11 +392,11 @@ fn in_seconds(time: Duration) -> Text {
 }
 
 fn Town.roll_call(self, now: MonotonicTime) -> Text {
-  present = "In town: {@names().join(", ")}."
-  missing = min_districts - @players.size
+  present = "In town: {@roll.map(keeper => keeper.name()).join(", ")}."
+  missing = min_districts - @roll.size
   if @game is not none { return present }
   if missing > 0 {
-    "{present} A game needs {missing} more."
+    "{present} A game needs {missing} more. Wait, or type `add bot`."
   } else if @pause_left(now) is some(left) {
     "{present} In {in_seconds(left)}, type `start` to play."
   } else {

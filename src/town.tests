@@ -358,8 +358,10 @@ test "coming, going and talking don't change the pause after a game" {
   var town = after_last_storm(broke)
   _ = read_news(edit town)
   town.leave("cat", broke)
-  expect read_news(edit town)
-    == List.filled(2, "cat has left. In town: ann, bob. A game needs 1 more.\n")
+  expect read_news(edit town) == List.filled(
+    2,
+    "cat has left. In town: ann, bob. A game needs 1 more. Wait, or type `add bot`.\n",
+  )
 
   town.join("dan", broke + 3.5s)
   present = "In town: ann, bob, dan."
