@@ -681,3 +681,32 @@ test "a town's bots and game go with its last person" with scenarios {
       == "dan has joined. In town: dan. A game needs 2 more. {or_add_bot}"
   })
 }
+
+test "people who join while another adds bots all get in, and the town stays at five"
+    with scenarios {
+  with_server(() => {
+    gather(["ann"])
+    _ = simulate(only: [], () => tasks.map_index(4, i => {
+      if i == 0 { send("ann", "add bot\n".repeat(4)) } else { send("p{i}", "join p{i}") }
+    }))
+
+    _ = receive("ann")
+    roll_call = send("ann", "look")
+    expect roll_call.count(",") == 4
+    expect ["ann", "bot-1", "p1", "p2", "p3"].all(name => roll_call.contains(name))
+  })
+}
+
+test "two who leave as the third gives an order both get stand-ins, and one storm breaks"
+    with scenarios {
+  with_server(() => {
+    _ = start_game(["ann", "bob", "cat"])
+    replies = simulate(only: [], () => tasks.map_index(3, i => {
+      if i == 0 { send("ann", "weigh hill") } else { send(["bob", "cat"][i - 1], "quit") }
+    }))
+
+    news = replies[0] + receive("ann")
+    expect news.count("a bot takes over") == 2 and news.count("breaks ===") == 1
+    expect has_order("Birch", "bob*", news) and has_order("Cedar", "cat*", news)
+  })
+}

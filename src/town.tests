@@ -1,4 +1,6 @@
+import random
 import unicode
+import ./bots { Skill }
 import ./command
 import ./drains { Seat, TownSize, district_name }
 import ./orders
@@ -232,8 +234,9 @@ type Nuisance =
   | rant(Other)
   | play(Other, Play)
   | drop_in(Other)
+  | swap_bot(Other)
 
-type Play = start | order | look
+type Play = start | order | look | add_bot | remove_bot
 
 fn do_nuisance(edit town: Town, nuisance: Nuisance, now: MonotonicTime) {
   match nuisance {
@@ -248,12 +251,17 @@ fn do_nuisance(edit town: Town, nuisance: Nuisance, now: MonotonicTime) {
         :start => :start
         :order => :order("weigh", "hill")
         :look => :look
+        :add_bot => :add_bot(:easy)
+        :remove_bot => :remove_bot
       }
 
       town.act(names[who], action, now)
     }
     :drop_in(who) => for step in [Nuisance.arrive(who), :talk(who), :talk(who), :depart(who)] {
       do_nuisance(edit town, step, now)
+    }
+    :swap_bot(who) => for play in [Play.add_bot, :remove_bot] {
+      do_nuisance(edit town, :play(who, play), now)
     }
   }
 }
@@ -407,4 +415,153 @@ test "a district keeps its scores under a stand-in, who can win and is gone for 
   town.join("bob", now + 100s)
   town.act("bob", :start, now + 100s)
   expect town.running_game().names() == ["ann", "cat", "dan", "bob"]
+}
+
+type Visit = join(Seat) | leave(Seat) | add_bot(Skill) | remove_bot | wait
+
+// A town between games, as NOTES.md describes it. The bots are the names that have a hyphen.
+data Lobby { roll: List<Text> = ["host"], arrivals: Int = 9 }
+
+// What the host, who adds and removes the bots, should be told.
+fn Lobby.follow(edit self, visit: Visit) -> Text {
+  bots = @roll.filter(name => name.contains("-"))
+  match visit {
+    :join(who) => {
+      if @roll.size - bots.size == 5 or @roll.has(names[who]) or @arrivals == 0 { return "" }
+      displaced = if @roll.size == 5 { @depart(bots[bots.size - 1]) } else { "" }
+      displaced + @arrive(names[who])
+    }
+    :leave(who) => if @roll.has(names[who]) { @depart(names[who]) } else { "" }
+    :add_bot(skill) => {
+      if @roll.size == 5 { return "The town is full.\n" }
+      if @arrivals == 0 { return "Too many have just come and gone. Try again soon.\n" }
+      @arrive(if skill == :easy { "easybot-{bots.size + 1}" } else { "bot-{bots.size + 1}" })
+    }
+    :remove_bot => @depart(bots.last() else return "There's no bot to remove.\n")
+    :wait => {
+      @arrivals = min(@arrivals + 1, 10)
+      ""
+    }
+  }
+}
+
+fn Lobby.arrive(edit self, name: Str) -> Text {
+  @arrivals -= 1
+  @roll.push(name)
+  "{name} has joined. {@roll_call()}\n"
+}
+
+fn Lobby.depart(edit self, name: Str) -> Text {
+  @roll.retain(other => other != name)
+  "{name} has left. {@roll_call()}\n"
+}
+
+fn Lobby.roll_call(self) -> Text {
+  "In town: {@roll.join(", ")}. " + match @roll.size {
+    1 => "A game needs 2 more. Wait, or type `add bot`."
+    2 => "A game needs 1 more. Wait, or type `add bot`."
+    else => "Type `start` to play."
+  }
+}
+
+test "the roll agrees with a plain model, and gives out the districts" (visits: List<Visit>) {
+  var now = Clock.monotonic()
+  var town = Town(90s, now), lobby = Lobby {}
+  town.join("host", now)
+
+  // Generated visits alone would seldom use up the arrivals.
+  churn = List.filled(each(0, 5, 8), [Visit.add_bot(:easy), :remove_bot]).flat_map(pair => pair)
+  for visit in churn + visits {
+    _ = read_news(edit town)
+    match visit {
+      :join(who) => town.join(names[who], now) catch refusal {
+        expect (refusal == :town_full) == (town.players.size == 5)
+      }
+      :leave(who) => if town.names().has(names[who]) { town.leave(names[who], now) }
+      :add_bot(skill) => town.act("host", :add_bot(skill), now)
+      :remove_bot => town.act("host", :remove_bot, now)
+      :wait => now += 2s
+    }
+
+    news = read_news(edit town)
+    expect news[0] == lobby.follow(visit)
+
+    // The others hear all but the refusals, and a newcomer doesn't hear whom they displaced.
+    heard = news[0].lines().filter(line => line.contains("In town"))
+    for at in 1..news.size {
+      is_new = visit is :join(who) and names[who] == town.players[at].name
+      expect news[at].lines() == if is_new { heard.last_items(1) } else { heard[..] }
+    }
+  }
+
+  town.act("host", :start, now)
+  expect town.game?.names() == if lobby.roll.size >= 3 { some(lobby.roll) } else { none }
+}
+
+test "bots neither use nor renew an allowance for talk" {
+  now = Clock.monotonic()
+  var town = Town(90s, now)
+  for name in names[..2] { town.join(name, now) }
+  for _ in 0..3 { town.act("bob", :say("hey"), now) }
+  town.leave("bob", now)
+
+  // Cat takes over the two lines that Bob had left, even if she displaces a bot.
+  for _ in 0..each(1, 4) { town.act("ann", :add_bot(:sharp), now) }
+  if each(false, true) { town.act("ann", :remove_bot, now) }
+  town.join("cat", now)
+  for _ in 0..5 { town.act("cat", :say("hey"), now) }
+  expect town.take_outbox("ann").text.count("<cat> hey") == 2
+}
+
+test "a player is told the same whatever rain a bot has and whichever order it gives" {
+  now = Clock.monotonic()
+  var lobby = Town(90s, now)
+  lobby.join("ann", now)
+  for _ in 0..2 { lobby.act("ann", :add_bot(:easy), now) }
+
+  var heard = List<Text>(), secrets = Set<Text>()
+  for high_draw in 0..30 {
+    var town = copy lobby
+    with Random = RiggedRandom { high_draw } { town.act("ann", :start, now) }
+    town.act("ann", :look, now)
+    heard.push(town.take_outbox("ann").text)
+    town.keep_time(now + 90s)
+    if heard[high_draw] == heard[0] { secrets.add(town.take_outbox("ann").text) }
+  }
+
+  // Each bot has a total, a part on the hill and an order, and each shows only in the report.
+  expect secrets.size == 1 + 2 * 3
+}
+
+// The order that Birch's stand-in gives, after Ann has given hers. Its luck is always the same.
+fn stand_ins_order(take town: Town, order: orders.Order, now: MonotonicTime) -> orders.Order? {
+  [verb, target] = order.wording(0, 3).words().list() else panic("an order is two words")
+  town.act("ann", :order(verb, target), now)
+  with Random = SeededRandom { rng: random.new(7) } { town.leave("bob", now) }
+  town.running_game().break_storm().orders[1]
+}
+
+shared type SeededRandom { rng: random.Rng }
+
+SeededRandom is Random {
+  fn below(edit self, n: Int) -> Int { @rng.below(n) }
+
+  forward bytes
+}
+
+test "a bot gives the same order whatever rain and orders the others have" {
+  now = Clock.monotonic()
+  plain = with Random = RiggedRandom { high_draw: 0 } { started(3, now) }
+  expected = stand_ins_order(plain, :weigh_hill, now)
+  expect expected is not none
+
+  var deals = 0
+  for high_draw in 1..=21 {
+    rigged = with Random = RiggedRandom { high_draw } { started(3, now) }
+    if rigged.running_game().view("bob") != plain.running_game().view("bob") { continue }
+    deals += 1
+    for order in orders.all { expect stand_ins_order(rigged, order, now) == expected }
+  }
+
+  expect deals == 4  // Each of the two others has a total, and a part on the hill.
 }
