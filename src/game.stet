@@ -24,6 +24,11 @@ pub type Game {
   claim every method except [hand_to_stand_in] { @players == old @players }
   claim every method except [break_storm] { @totals == old @totals }
 
+  // No storm is ever waiting for a bot's order.
+  claim if @plans is some(plans) {
+    every seat, player in @players { player is :person(_) or plans.has_order_from(seat) }
+  }
+
 // Each district has the player that it had, or else that person's stand-in.
 pub spec fn Game.keeps_districts(self, before: Game) -> Bool {
   @players.size == before.players.size and every seat, was in before.players {
@@ -56,22 +61,63 @@ pub fn Game.is_over(self) -> Bool { @storm == storms_per_game and not @is_planni
 pub fn Game.forecast_storm(edit self) {
   require not @is_planning() and not @is_over()
 
+  // No bot gives an order for a person.
+  claim every player: Text { not @has_order_from(player) }
+
+  var plans = Plans(weather.deal(@players.size))
+  for seat in 0..@players.size {
+    invariant every at, player in @players {
+      plans.has_order_from(at) == (at < seat and player is not :person(_))
+    }
+
+    consult_bot(@players, seat, edit plans)
+  }
+
   @storm += 1
-  @plans = Plans(weather.deal(@players.size))
-  for seat in 0..@players.size { @consult_bot(seat) }
+  @plans = plans
 }
 
 // A bot takes this person's district for the rest of the game.
 pub fn Game.hand_to_stand_in(edit self, player: Str) {
+  claim @hands_over(old self, player)
+  claim every other: Text {
+    other == player or @has_order_from(other) == (old self).has_order_from(other)
+  }
+
   seat = @seat(player)
   @players[seat] = :stand_in(player)
-  @consult_bot(seat)
+  if edit @plans is some(plans) { consult_bot(@players, seat, edit plans) }
+}
+
+// The player's district has gone to their stand-in, with an order for any coming storm. If the
+// player had given one, it stands.
+pub spec fn Game.hands_over(self, before: Game, player: Str) -> Bool {
+  before.players.find_where(it => it.is_person(player)) is some(seat)
+    and @storm == before.storm
+    and @totals == before.totals
+    and @players.size == before.players.size
+    and @players[seat] == :stand_in(player)
+    and (every other, was in before.players { other == seat or @players[other] == was })
+    and if before.plans is some(planned) {
+      @plans is some(plans) and plans.fills_in(planned, seat)
+    } else {
+      @plans is none
+    }
 }
 
 // If a bot has this district, and the coming storm has no order from it yet, the bot gives one.
-fn Game.consult_bot(edit self, seat: Seat) {
-  skill = @players[seat].skill() else return
-  edit plans = @plans else return
+fn consult_bot(players: [Keeper], seat: Seat, edit plans: Plans) {
+  claim if players[seat] is :person(_) {
+    plans == old plans
+  } else {
+    plans.fills_in(old plans, seat)
+  }
+
+  // The bot is shown only its own district's view, and its order is what it chooses from that.
+  claim before bots.choose(_, view) { view == (old plans).view(seat) }
+  claim plans == old plans or (last bots.choose returned order and plans.view(seat).order == order)
+
+  skill = players[seat].skill() else return
   if not plans.has_ordered(seat) { plans.give(seat, bots.choose(skill, plans.view(seat))) }
 }
 
@@ -99,6 +145,19 @@ pub spec fn Game.looks_alike(self, other: Game, viewer: Str) -> Bool {
     and @plans is some(plans)
     and other.plans is some(other_plans)
     and plans.look_alike(other_plans, @players, viewer)
+}
+
+// Whichever orders the stand-ins give, the viewer can't tell the games apart.
+pub proof fn stand_ins_look_alike(
+  before: (Game, Game),
+  after: (Game, Game),
+  viewer: Str,
+  leaver: Str,
+) {
+  require before.0.looks_alike(before.1, viewer)
+  require after.0.hands_over(before.0, leaver) and after.1.hands_over(before.1, leaver)
+
+  claim after.0.looks_alike(after.1, viewer)
 }
 
 // Whether these words name one of this player's orders.

@@ -44,6 +44,13 @@ pub spec fn Plans.has_order_from(self, seat: Int) -> Bool {
   0 <= seat < @orders.size and @orders[seat] is not none
 }
 
+// The district has an order, which is the one that it had if it had any. Nothing else has changed.
+pub spec fn Plans.fills_in(self, before: Plans, seat: Int) -> Bool {
+  @forecast == before.forecast
+    and @has_order_from(seat)
+    and every at, was in before.orders { @orders[at] == was or (at == seat and was is none) }
+}
+
 // The two differ at most in the secrets of the districts that this player doesn't look after.
 pub spec fn Plans.look_alike(self, other: Plans, players: [Keeper], viewer: Str) -> Bool {
   @forecast.town == other.forecast.town

@@ -9,6 +9,7 @@ spec fn Town.looks_alike(self, other: Town, viewer: Name) -> Bool {
     and other.game is some(other_game)
     and game.looks_alike(other_game, viewer)
     and @deadline == other.deadline
+    and @roll == other.roll
     and players_look_alike(@players, other.players, viewer)
 }
 
@@ -70,15 +71,23 @@ pub fn leaving_keeps_secrets(
   now: MonotonicTime,
 ) -> ProofOnly<Bool> fails nothing {
   proved require a.looks_alike(b, viewer)
-  claim result
+  claim result by { unfold Town.leave }
 
   proof same_players_remain(a.players, b.players, viewer, leaver)
-  spec names = a.players.filter(player => player.name != leaver).map(player => "{player.name}")
-  prove names == b.players.filter(player => player.name != leaver).map(player => "{player.name}")
-  proof same_players_are_awaited(a.running_game(), b.running_game(), viewer, names)
+  prove a.awaits_other_than(leaver) == b.awaits_other_than(leaver)
+  spec before = (a.running_game(), b.running_game())
 
   a.leave(leaver, now)
   b.leave(leaver, now)
+  prove (a.coming_storm() is none) == (b.coming_storm() is none)
+  prove if a.coming_storm() is not none {
+    a.running_game().looks_alike(b.running_game(), viewer)
+  } by {
+    stand_ins_look_alike(before, (a.running_game(), b.running_game()), viewer, leaver)
+  }
+
+  prove if a.coming_storm() is not none { a.deadline == b.deadline and a.roll == b.roll }
+  prove if a.coming_storm() is not none { players_look_alike(a.players, b.players, viewer) }
   proof_only(are_secrets_kept(a, b, viewer))
 }
 

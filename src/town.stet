@@ -6,7 +6,7 @@ import rate_limit { Bucket, BucketLimit }
 import ./bots { Skill }
 import ./command { Action, Name }
 import ./drains { district_name, max_districts, min_districts }
-import ./game { Game, storms_per_game }
+import ./game { Game, stand_ins_look_alike, storms_per_game }
 import ./keepers { Keeper }
 import ./screens
 import ./speech { is_speech }
@@ -139,6 +139,13 @@ spec fn Town.has_waited_for_others(self, before: Town, actor: Name) -> Bool {
   }
 }
 
+// A storm is coming, and some other person who is still connected has yet to give an order.
+spec fn Town.awaits_other_than(self, name: Name) -> Bool {
+  @game is some(game)
+    and game.is_planning()
+    and any player in @players { player.name != name and not game.has_order_from(player.name) }
+}
+
 // All that the other players have been told since `before` is plainly the speaker's, unless it's
 // that they have fallen too far behind.
 spec fn Town.tells_others_only_speech(self, before: Town, speaker: Name) -> Bool {
@@ -187,6 +194,10 @@ fn Town.enroll(edit self, take keeper: Keeper, now: MonotonicTime) {
 pub fn Town.leave(edit self, name: Name, now: MonotonicTime) {
   claim @has_waited_for_others(old self, name)
   claim @keeps_pause(old self, now)
+  claim (@coming_storm() is not none) == (old self).awaits_other_than(name)
+  claim if @coming_storm() is not none {
+    @game is some(game) and old @game is some(was) and game.hands_over(was, name)
+  }
 
   @spare_talk.push(@player(name).talk)
   @players.retain(player => player.name != name)
