@@ -50,6 +50,9 @@ pub type Town {
     every j in 0..i { @players[i].name != @players[j].name }
   }
 
+  // Bots count toward the five.
+  claim @roll.size <= 5
+
   // A game never waits without a deadline.
   claim @game is none or @deadline is not none
 
@@ -72,6 +75,11 @@ pub type Town {
     }
   }
 
+  // A storm only ever waits for a person who is still connected. A new town has no storm.
+  claim every pub method {
+    if (old self).waits_only_for_people() { @waits_only_for_people() }
+  }
+
   // A game goes on until its fifth storm, and only a storm's breaking changes its scores.
   claim every pub method { @carries_on_game(old self) }
 
@@ -89,6 +97,12 @@ spec fn Town.carries_on_game(self, before: Town) -> Bool {
 // The number of the storm that has been forecast and hasn't broken yet.
 spec fn Town.coming_storm(self) -> Int? {
   if @game is some(game) and game.is_planning() { game.storm } else { none }
+}
+
+spec fn Town.waits_only_for_people(self) -> Bool {
+  if @game is some(game) and game.is_planning() and @players.size > 0 {
+    any player in @players { not game.has_order_from(player.name) }
+  }
 }
 
 spec fn Town.has_paused_by(self, time: MonotonicTime) -> Bool {
@@ -165,7 +179,7 @@ pub table Refusal | advice: Str {
 }
 
 pub fn Town.new(time_to_order: Duration, now: MonotonicTime) -> Town {
-  claim result.last_break is none
+  claim result.last_break is none and result.game is none
 
   Town { time_to_order, arrivals: Bucket.full(arrival_limit, now) }
 }
@@ -173,6 +187,14 @@ pub fn Town.new(time_to_order: Duration, now: MonotonicTime) -> Town {
 pub fn Town.is_empty(self) -> Bool { @players.is_empty() }
 
 pub fn Town.join(edit self, name: Name, now: MonotonicTime) fails Refusal {
+  // Nobody is told that a town is full if it has a bot, or a game in which one may be standing in.
+  claim if fails :town_full {
+    @game is none and @roll.size == 5 and every keeper in @roll { keeper is not :bot(_, _) }
+  }
+
+  // A refusal displaces no bot.
+  claim if fails { @roll == old @roll and @players == old @players }
+
   if @game is not none { fail Refusal.game_under_way }
   if @is_full() and @newest_bot() is none { fail Refusal.town_full }
   if @players.any(player => player.name == name) { fail Refusal.name_taken }
@@ -186,6 +208,8 @@ pub fn Town.join(edit self, name: Name, now: MonotonicTime) fails Refusal {
 fn Town.is_full(self) -> Bool { @roll.size >= max_districts }
 
 fn Town.enroll(edit self, take keeper: Keeper, now: MonotonicTime) {
+  proved require not @is_full()
+
   name = keeper.name()
   @roll.push(keeper)
   @tell_everyone("{name} has joined. {@roll_call(now)}\n")
