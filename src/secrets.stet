@@ -79,6 +79,8 @@ pub fn leaving_keeps_secrets(
 
   a.leave(leaver, now)
   b.leave(leaver, now)
+
+  // The storm breaks in both towns or in neither. Then `looks_alike` is taken a part at a time.
   prove (a.coming_storm() is none) == (b.coming_storm() is none)
   prove if a.coming_storm() is not none {
     a.running_game().looks_alike(b.running_game(), viewer)
