@@ -1,7 +1,8 @@
 # Notes
 
 ## Open questions about the spec
-None.
+1. Should someone who comes back during a storm see that storm's forecast and order? The ticket shows them the game "as by `look`". But anyone can type `join bob`, so Ann could read Birch's secrets from a second connection, against rules 5 and 12. For now they get in, and those two things stay hidden. Showing them safely would take proof of who is typing, such as a password.
+2. Should that storm wait for them? For now it doesn't, since their district already has an order, and they may never have seen its forecast.
 
 ## Rules that must always hold
 1. All the rain is accounted for in whole units: in the pipes, on the streets or in the river.
@@ -17,6 +18,8 @@ None.
 11. A bot knows no more than a person in its district would. The others' rain and orders for the coming storm never affect its choice.
 12. Nobody sees a bot's forecast or order until the storm has broken.
 13. A bot never holds up a storm, and nobody who tries to join is told that a town with a bot is full.
+14. Nobody can take a district from a person who is still connected, or from a bot that was added.
+15. Coming back changes nobody's points or flooding.
 
 ## Other rules
 - The districts form a ring, and each has a hill street and a quay street. A hill drains to the quays of the next two districts, and each quay has an outfall to the river.
@@ -28,18 +31,21 @@ None.
 - A cover holds as many units as it weighs, and they count as being in the pipes.
 - A hill's odd unit goes down its west main. Water backs up only to a strictly lighter cover, and between equal ones it takes the fuller main. What a main carried is counted after what backed up it.
 - An order can be changed until the storm breaks. The others hear that you've given one, but not that you've changed it. All rain and orders are shown afterward.
-- A storm breaks when every person who is still connected has given an order, or at its deadline. Deadlines are checked four times a second, and a late order still counts until the next check. A district with no order does nothing.
+- A storm breaks when the district of every person who is still connected has an order, or at its deadline. Deadlines are checked four times a second, and a late order still counts until the next check. A district with no order does nothing.
 - There's a pause of 10 seconds between storms, in which orders are refused.
 - The most points win, and then the least flooding in all. Districts that are equal in both share the win.
-- Nobody can join or rejoin a game that has begun.
-- When a person leaves a game, a sharp bot stands in until it ends. The others get `bob has left, and a bot takes over Birch.` and the roll call. Someone who is connected but quiet gets no stand-in.
+- Nobody can join a game that has begun, except to come back in place of a stand-in.
+- When a person leaves a game, a sharp bot stands in until it ends or they come back. The others get `bob has left, and a bot takes over Birch.` and the roll call. Someone who is connected but quiet gets no stand-in.
 - The leaver's order for the coming storm stands. If there's none, the stand-in gives one before the leaving can break the storm.
-- A stand-in's district keeps its points and flooding, and that game's briefings, reports, standings and winners call its player `bob*` from then on. A stand-in isn't in the roll call, and uses no arrival.
+- A stand-in's district keeps its points and flooding, and that game's briefings, reports, standings and winners call its player `bob*` while it stands in. A stand-in isn't in the roll call, and uses no arrival.
+- While `bob*` stands in, `join bob` takes that district back, with its points and flooding, under the name `bob`. Everyone gets `bob is back.` and the roll call, and Bob then gets what `look` shows. It makes no difference whether he dropped or quit, or how often.
+- Someone who comes back goes at the end of the roll, displaces no bot, uses an arrival, and is a newcomer for talk. With no arrival left, they get the usual refusal and nothing changes.
+- Someone who comes back between a storm's forecast and its breaking sees the drains, but not that forecast or the order that the district already has. That order stands unless they give another, which they can see and which isn't announced.
 - After a game, the people and the bots that they added stay in their town, and can start another 10 seconds after its last storm broke. Joining, leaving, talking and orders neither lengthen nor shorten that pause, and nothing is announced when it ends.
 - In that pause, the roll call says ``In N seconds, type `start` to play.`` in place of ``Type `start` to play.``, with N rounded up. `start` gives just its sender the roll call, and isn't remembered.
 - A town goes when its last person does, with its bots and any game, even in a pause. A new town's first game needs no wait.
 - A person's or a town's name is 1 to 12 ASCII letters or digits, and capitals make no difference.
-- A town is open to anyone who knows its name. It has no host or password, so any of them can take a place, add or remove its bots, use up its arrivals or start its game.
+- A town is open to anyone who knows its name. It has no host or password, so any of them can take a place, come back under a leaver's name, add or remove its bots, use up its arrivals or start its game.
 - A town admits ten arrivals at once, whether people or bots, and then one every 2 seconds. A refused `join` or `add bot` doesn't count.
 - Between games, the pause included, `add bot` puts a sharp bot at the end of the roll, `add bot easy` an easy one, and `remove bot` removes the newest. It's named `bot-N` or `easybot-N`, where N is its place among the town's bots. Everyone gets the usual "has joined" or "has left" line.
 - Those are refused with the first that applies of `Wait until this game ends.`, then `The town is full.` or `There's no bot to remove.`, and then, for adding, `Too many have just come and gone. Try again soon.` A refusal goes only to its sender, and changes nothing.
