@@ -21,7 +21,7 @@ pub type Game {
 
   // Nobody changes district, and nothing but a storm changes the scores.
   claim every method { @keeps_districts(old self) }
-  claim every method except [hand_to_stand_in] { @players == old @players }
+  claim every method except [hand_to_stand_in, hand_back] { @players == old @players }
   claim every method except [break_storm] { @totals == old @totals }
 
   // No storm is ever waiting for a bot's order.
@@ -29,10 +29,12 @@ pub type Game {
     every seat, player in @players { player is :person(_) or plans.has_order_from(seat) }
   }
 
-// Each district has the player that it had, or else that person's stand-in.
+// Each district has the player that it had, or has passed between a person and their own stand-in.
 pub spec fn Game.keeps_districts(self, before: Game) -> Bool {
   @players.size == before.players.size and every seat, was in before.players {
-    @players[seat] == was or (was is :person(name) and @players[seat] == :stand_in(name))
+    @players[seat] == was
+      or (was is :person(name) and @players[seat] == :stand_in(name))
+      or (was is :stand_in(name) and @players[seat] == :person(name))
   }
 }
 
@@ -49,7 +51,7 @@ pub fn Game.new(take players: List<Keeper>) -> Game {
 }
 
 pub fn Game.seat(self, player: Str) -> Seat {
-  @players.find_where(it => it.is_person(player)) else panic("nobody joins a game that has begun")
+  @players.find_where(it => it.is_person(player)) else panic("each person has a district")
 }
 
 pub fn Game.names(self) -> List<Text> { @players.map(player => player.name()) }
@@ -77,7 +79,7 @@ pub fn Game.forecast_storm(edit self) {
   @plans = plans
 }
 
-// A bot takes this person's district for the rest of the game.
+// A bot takes this person's district until the game ends or they come back.
 pub fn Game.hand_to_stand_in(edit self, player: Str) {
   claim @hands_over(old self, player)
   claim every other: Text {
@@ -103,6 +105,16 @@ pub spec fn Game.hands_over(self, before: Game, player: Str) -> Bool {
     } else {
       @plans is none
     }
+}
+
+pub fn Game.has_stand_in_for(self, player: Str) -> Bool {
+  @players.any(it => it.stands_in_for(player))
+}
+
+// This person takes their district back from their stand-in.
+pub fn Game.hand_back(edit self, player: Str) {
+  seat = @players.find_where(it => it.stands_in_for(player)) else panic("they have a stand-in")
+  @players[seat] = :person(player)
 }
 
 // If a bot has this district, and the coming storm has no order from it yet, the bot gives one.

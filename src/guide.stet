@@ -24,7 +24,8 @@ pub const help = """
   rules, help, quit
   One letter will do for an order's target, as in `clear b`.
   Bots count toward the three and the five, and know only what a person would.
-  If you leave a game, a bot takes over your district until it ends.
+  If you leave a game or drop out, a bot takes over your district. To come back
+  and take it again, `join` with the same name and town before the game ends.
 
   """
 

@@ -17,6 +17,8 @@ pub fn Keeper.name(self) -> Text {
 
 pub fn Keeper.is_person(self, name: Str) -> Bool { self is :person(own) and own == name }
 
+pub fn Keeper.stands_in_for(self, name: Str) -> Bool { self is :stand_in(own) and own == name }
+
 // This is none for a person.
 pub fn Keeper.skill(self) -> Skill? {
   match self {

@@ -710,3 +710,170 @@ test "two who leave as the third gives an order both get stand-ins, and one stor
     expect has_order("Birch", "bob*", news) and has_order("Cedar", "cat*", news)
   })
 }
+
+const mid_game = "That town is in the middle of a game. Try another: join NAME TOWN\n"
+const too_busy = "Too many have just come and gone. Try again, or another town: join NAME TOWN\n"
+const bob_is_back = "bob is back. In town: ann, cat, bob.\n"
+const bob_has_left = "bob has left, and a bot takes over Birch. In town: ann, cat.\n"
+
+// Ends any connection that the player has, opens a new one and reads its welcome.
+fn reconnect(player: Str) {
+  close(player)
+  _ = receive(player)
+}
+
+// Returns the first storm's report, in the pause after it. Bob is a visitor again.
+fn drop_bob_after_storm() -> Text {
+  _ = start_game(["ann", "bob", "cat"])
+  for player in ["ann", "bob"] { _ = send(player, "weigh hill") }
+  report = send("cat", "weigh hill")
+  reconnect("bob")
+  for player in ["ann", "cat"] { expect receive(player).ends_with(bob_has_left) }
+  report
+}
+
+// Birch's flooding in a storm, and its points so far.
+fn birch_score(report: Str) -> (Int, Int) {
+  row = report.lines().first_where(line => line.starts_with("Birch") and line.contains("+")) else ""
+  [.., flood, points] = row.words().filter_map(word => word.to_int()) else panic("a row has both")
+  (flood, points)
+}
+
+fn has_birch_standing(text: Str, player: Str, points: Int, flooded: Int) -> Bool {
+  text.lines().any(line => line.words().list().join(" ") == "Birch {player} {points} {flooded}")
+}
+
+test "a player who comes back in a pause is shown the standings" with scenarios {
+  with_server(() => {
+    (flooded, points) = birch_score(drop_bob_after_storm())
+    news = send("bob", "join BOB")
+    expect news == bob_is_back + send("bob", "look")
+    expect has_birch_standing(news, "bob", points, flooded)
+    expect news.ends_with("The next forecast comes in 10 seconds.\n")
+    expect receive("ann") == bob_is_back and receive("cat") == bob_is_back
+  })
+}
+
+test "a player who has come back plays the next storm like anyone else" with scenarios {
+  with_server(() => {
+    _ = drop_bob_after_storm()
+    _ = send("bob", "join bob")
+    wait(11s)
+    expect forecast_in(receive("bob")).contains("on Birch Hill")
+    expect receive("ann").contains("main to Birch Quay (bob)")
+
+    _ = send("cat", "weigh hill")
+    waiting = "ann has given an order. Waiting for bob.\n"
+    expect send("ann", "weigh hill").ends_with(waiting)
+    expect receive("bob").ends_with(waiting) and receive("cat") == waiting
+    expect row_of("Birch", send("bob", "weigh quay")) == ("bob", "weigh quay")
+  })
+}
+
+test "only a name that has a stand-in gets into a game" with scenarios {
+  with_server(() => {
+    _ = drop_bob_after_storm()
+    _ = receive("visitor")
+    for name in ["dan", "ann"] { expect send("visitor", "join {name}") == mid_game }
+    expect send("visitor", "join bob*") == "A name is 1 to 12 letters or digits.\n"
+    expect receive("ann") == "" and receive("cat") == ""
+
+    expect send("bob", "join bob").starts_with(bob_is_back)
+    expect send("visitor", "join bob") == mid_game
+  })
+}
+
+test "a district keeps what each stand-in got, and the next game goes by the roll" with scenarios {
+  with_server(() => {
+    var flooded = birch_score(drop_bob_after_storm()).0
+    _ = send("bob", "join bob\nquit")
+    for player in ["ann", "cat"] { expect receive(player) == bob_is_back + bob_has_left }
+    for _ in 2..=4 {
+      wait(11s)
+      _ = send("ann", "weigh hill")
+      report = send("cat", "weigh hill")
+      expect has_order("Birch", "bob*", report)
+      flooded += birch_score(report).0
+    }
+
+    reconnect("bob")
+    _ = send("bob", "join bob")
+    wait(11s)
+    for player in ["ann", "cat"] { _ = send(player, "weigh hill") }
+    ending = send("bob", "weigh hill")
+    (flood, points) = birch_score(ending)
+    expect has_birch_standing(ending, "bob", points, flooded + flood)
+    expect not ending.contains("bob*")
+    expect ending.ends_with("\nIn town: ann, cat, bob. In 10 seconds, type `start` to play.\n")
+
+    wait(11s)
+    expect forecast_in(send("bob", "start")).contains("on Cedar Hill")
+  })
+}
+
+test "coming back uses one of the town's arrivals" with scenarios {
+  with_server(() => {
+    _ = drop_bob_after_storm()
+    dropped = checkpoint().at
+    var returns = 0
+    for _ in 0..12 {
+      reply = send("bob", "join bob\nquit")
+      if reply.contains(bob_is_back) { returns += 1 } else { expect reply.contains(too_busy) }
+      close("bob")
+    }
+
+    last_try = checkpoint().at
+    expect last_try - dropped < 2000 and 7 <= returns < 12
+    for player in ["ann", "cat"] {
+      expect receive(player) == (bob_is_back + bob_has_left).repeat(returns)
+    }
+
+    wait(2s - Duration.from_ms(checkpoint().at - last_try))
+    expect send("bob", "join bob").contains(bob_is_back)
+  })
+}
+
+test "a player who comes back displaces no bot, and has the same district" with scenarios {
+  with_server(() => {
+    gather(["ann", "bob"])
+    _ = send("ann", "add bot\n".repeat(3) + "start\nweigh hill")
+    _ = send("bob", "weigh hill")
+    _ = receive("ann")
+    _ = send("bob", "quit")
+    expect receive("ann")
+      == "bob has left, and a bot takes over Birch. In town: ann, bot-1, bot-2, bot-3.\n"
+
+    reconnect("bob")
+    back = "bob is back. In town: ann, bot-1, bot-2, bot-3, bob.\n"
+    expect send("bob", "join bob").starts_with(back) and receive("ann") == back
+    wait(11s)
+    _ = send("ann", "weigh hill")
+    report = send("bob", "weigh hill")
+    expect forecast_in(report).contains("on Birch Hill")
+    expect row_of("Birch", report).0 == "bob" and row_of("Elder", report).0 == "bot-3"
+  })
+}
+
+test "a player who stays away until the game ends joins as a newcomer" with scenarios {
+  with_server(() => {
+    _ = drop_bob_after_storm()
+    wait(9m)
+    expect send("bob", "join bob") == "bob has joined. In town: ann, cat, bob. {type_start}"
+  })
+}
+
+test "a player comes back only to the town that they name, while it has a person" with scenarios {
+  with_server(() => {
+    gather(["ann", "bob"], "delft")
+    _ = send("ann", "add bot\nstart\nweigh hill")
+    _ = send("bob", "weigh hill")
+    reconnect("bob")
+    expect send("bob", "join bob").starts_with("bob has joined. In town: bob.")
+    reconnect("bob")
+    expect send("bob", "join bob delft").starts_with("bob is back. In town: ann, bot-1, bob.")
+
+    close("ann")
+    reconnect("bob")
+    expect send("bob", "join bob delft").starts_with("bob has joined. In town: bob.")
+  })
+}

@@ -195,14 +195,36 @@ pub fn Town.join(edit self, name: Name, now: MonotonicTime) fails Refusal {
   // A refusal displaces no bot.
   claim if fails { @roll == old @roll and @players == old @players }
 
-  if @game is not none { fail Refusal.game_under_way }
+  if @game is not none { return @come_back(name, now) }
   if @is_full() and @newest_bot() is none { fail Refusal.town_full }
-  if @players.any(player => player.name == name) { fail Refusal.name_taken }
+  if @is_connected(name) { fail Refusal.name_taken }
   if @arrivals.try_take(arrival_limit, now) is not :allowed { fail Refusal.too_busy }
   if @is_full() { @dismiss_newest_bot(now) }
+  @connect(name, now)
+  @enroll(:person(name), now)
+}
+
+// The only way into a game that has begun is in place of one's own stand-in.
+fn Town.come_back(edit self, name: Name, now: MonotonicTime) fails Refusal {
+  if @is_connected(name) or not @running_game().has_stand_in_for(name) {
+    fail Refusal.game_under_way
+  }
+
+  // A briefing would show the coming storm's secrets to whoever typed this name.
+  if @running_game().is_planning() { fail Refusal.game_under_way }
+  if @arrivals.try_take(arrival_limit, now) is not :allowed { fail Refusal.too_busy }
+  @running_game().hand_back(name)
+  @roll.push(:person(name))
+  @connect(name, now)
+  @tell_everyone("{name} is back. {@roll_call(now)}\n")
+  @tell(name, @situation(name, now))
+}
+
+fn Town.is_connected(self, name: Name) -> Bool { @players.any(player => player.name == name) }
+
+fn Town.connect(edit self, name: Name, now: MonotonicTime) {
   talk = @spare_talk.pop() else Bucket.full(talk_limit, now)
   @players.push(Player { name, talk })
-  @enroll(:person(name), now)
 }
 
 fn Town.is_full(self) -> Bool { @roll.size >= max_districts }
