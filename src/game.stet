@@ -111,10 +111,12 @@ pub fn Game.has_stand_in_for(self, player: Str) -> Bool {
   @players.any(it => it.stands_in_for(player))
 }
 
-// This person takes their district back from their stand-in.
+// This person takes their district back from their stand-in. Anyone can give their name, so they
+// aren't shown the rain or the order that it already has for a coming storm.
 pub fn Game.hand_back(edit self, player: Str) {
   seat = @players.find_where(it => it.stands_in_for(player)) else panic("they have a stand-in")
   @players[seat] = :person(player)
+  if edit @plans is some(plans) { plans.hide_secrets(seat) }
 }
 
 // If a bot has this district, and the coming storm has no order from it yet, the bot gives one.

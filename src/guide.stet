@@ -26,6 +26,7 @@ pub const help = """
   Bots count toward the three and the five, and know only what a person would.
   If you leave a game or drop out, a bot takes over your district. To come back
   and take it again, `join` with the same name and town before the game ends.
+  If a storm is already forecast, you won't see its rain or your earlier order.
 
   """
 

@@ -877,3 +877,51 @@ test "a player comes back only to the town that they name, while it has a person
     expect send("bob", "join bob delft").starts_with("bob has joined. In town: bob.")
   })
 }
+
+fn shows_no_secret(briefing: Str) -> Bool {
+  briefing.contains("Birch's forecast and earlier order stay secret.")
+    and not briefing.contains("units on")
+    and not briefing.contains("\n>")
+}
+
+test "a rival who takes a leaver's name in mid-storm learns no forecast or order" with scenarios {
+  with_server(() => {
+    _ = start_game(["ann", "bob", "cat"])
+    has_ordered = each(false, true)
+    if has_ordered { _ = send("bob", "weigh quay") }
+    close("bob")
+    _ = receive("spy")
+    news = send("spy", "join bob")
+    expect news.starts_with(bob_is_back) and shows_no_secret(news)
+    expect news.lines().all(line => line.size <= 80)
+    expect shows_no_secret(send("spy", "look"))
+
+    // The order that Birch had stands, so the storm doesn't wait for another.
+    expect send("ann", "weigh hill").ends_with("ann has given an order. Waiting for cat.\n")
+    report = send("cat", "weigh hill")
+    expect has_order("Birch", "bob", report)
+    if has_ordered { expect row_of("Birch", report).1 == "weigh quay" }
+
+    wait(11s)
+    expect forecast_in(receive("spy")).contains("on Birch Hill")
+  })
+}
+
+test "a player who comes back in mid-storm can give an order, which only they see" with scenarios {
+  with_server(() => {
+    _ = start_game(["ann", "bob", "cat"])
+    _ = send("bob", "weigh quay")
+    reconnect("bob")
+    _ = send("bob", "join bob")
+    _ = receive("ann")
+    expect send("bob", "clear outfall") == "Your secret order: clear outfall.\n"
+    expect receive("ann") == ""
+    seen = send("bob", "look")
+    expect seen.contains("\n> clear outfall") and not seen.contains("units on")
+
+    close("bob")
+    expect shows_no_secret(send("spy", "join bob"))
+    wait(90s)
+    expect row_of("Birch", receive("ann")) == ("bob", "clear outfall")
+  })
+}

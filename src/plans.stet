@@ -6,11 +6,15 @@ import ./orders { Order }
 import ./water { Outcome }
 import ./weather { Forecast }
 
-pub type Plans { forecast: Forecast, orders: List<Order?> }
-  claim @orders.size == @forecast.town.size
+pub type Plans { forecast: Forecast, orders: List<Order?>, hidden: List<Hidden> }
+  claim @orders.size == @forecast.town.size and @hidden.size == @orders.size
+
+// Which of a district's secrets are left out of its own view, because they were someone else's.
+data Hidden { rain: Bool = false, order: Bool = false }
 
 pub fn Plans.new(take forecast: Forecast) -> Plans {
-  Plans { orders: List.filled(forecast.town.size, none), forecast }
+  size = forecast.town.size
+  Plans { forecast, orders: List.filled(size, none), hidden: List.filled(size, Hidden {}) }
 }
 
 // This replaces any order that the district gave before.
@@ -20,16 +24,28 @@ pub fn Plans.give(edit self, seat: Seat, order: Order) {
   claim @forecast == old @forecast
 
   @orders[seat] = order
+  @hidden[seat].order = false
+}
+
+// Whoever has the district from now on sees neither its rain nor the order that it has so far.
+pub fn Plans.hide_secrets(edit self, seat: Seat) {
+  @hidden[seat] = Hidden { rain: true, order: true }
 }
 
 // Everyone may know that a district has given an order, but not which.
 pub fn Plans.has_ordered(self, seat: Seat) -> Bool { @orders[seat] is not none }
 
-// What one player may know. `town` is the drains before anyone's order.
-pub data View { seat: Seat, town: List<Drains>, rain: Rain, order: Order? }
+// What one player may know. `town` is the drains before anyone's order. There's no `rain` for
+// someone who took the district over after the forecast.
+pub data View { seat: Seat, town: List<Drains>, rain: Rain?, order: Order? }
 
 pub fn Plans.view(self, seat: Seat) -> View {
-  View { seat, town: @forecast.town, rain: @forecast.rain[seat], order: @orders[seat] }
+  View {
+    seat,
+    town: @forecast.town,
+    rain: if @hidden[seat].rain { none } else { @forecast.rain[seat] },
+    order: if @hidden[seat].order { none } else { @orders[seat] },
+  }
 }
 
 // A player's view is the same whatever the others' rain and orders are.

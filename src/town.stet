@@ -210,8 +210,6 @@ fn Town.come_back(edit self, name: Name, now: MonotonicTime) fails Refusal {
     fail Refusal.game_under_way
   }
 
-  // A briefing would show the coming storm's secrets to whoever typed this name.
-  if @running_game().is_planning() { fail Refusal.game_under_way }
   if @arrivals.try_take(arrival_limit, now) is not :allowed { fail Refusal.too_busy }
   @running_game().hand_back(name)
   @roll.push(:person(name))
