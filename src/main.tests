@@ -925,3 +925,31 @@ test "a player who comes back in mid-storm can give an order, which only they se
     expect row_of("Birch", receive("ann")) == ("bob", "clear outfall")
   })
 }
+
+test "of four who come back under one name at once, one gets in" with scenarios {
+  with_server(() => {
+    _ = drop_bob_after_storm()
+    replies = simulate(only: [], () => tasks.map_index(4, i => send("p{i}", "join bob")))
+    expect replies.count(reply => reply.contains(bob_is_back)) == 1
+    expect replies.count(reply => reply.ends_with(mid_game)) == 3
+    expect receive("ann") == bob_is_back
+  })
+}
+
+test "a player who comes back as the last order arrives sees no secret before the storm"
+    with scenarios {
+  with_server(() => {
+    _ = start_game(["ann", "bob", "cat"])
+    _ = send("ann", "weigh hill")
+    reconnect("bob")
+    replies = simulate(only: [], () => tasks.map_index(2, i => {
+      if i == 0 { send("bob", "join bob") } else { send("cat", "weigh hill") }
+    }))
+
+    expect replies[0].starts_with(bob_is_back) and not replies[0].contains("units on")
+    news = receive("ann")
+    expect news.count(bob_is_back) == 1 and news.count("breaks ===") == 1
+    wait(11s)
+    expect forecast_in(receive("bob")).contains("on Birch Hill")
+  })
+}

@@ -98,7 +98,14 @@ test "a player is told the same whatever rain the others have" {
 }
 
 type Pick = Int where 0 <= it < 7
-type Step = give(Seat, Pick) | all_give(Pick) | leave(Seat) | chatter(Seat) | wait(Pause)
+
+type Step =
+  | give(Seat, Pick)
+  | all_give(Pick)
+  | leave(Seat)
+  | join(Seat)
+  | chatter(Seat)
+  | wait(Pause)
 
 table Pause  | seconds: Int {
   tick       | 1
@@ -108,9 +115,13 @@ table Pause  | seconds: Int {
 }
 
 // A game as NOTES.md describes it. `given` is each district's order, if a person typed it.
+// `returned` has the districts that were taken back during this storm, and `unseen` those of them
+// that have given no order since.
 data Model {
   is_here: List<Bool>,
   given: List<Text?>,
+  returned: Set<Int> = Set(),
+  unseen: Set<Int> = Set(),
   storm: Int = 1,
   has_broken: Bool = false,
   seconds_left: Int = 90,
@@ -119,8 +130,13 @@ data Model {
 // What a player should hear about next.
 type Turn = nothing | report | forecast
 
+// A bot orders for any district that's left to it with no order.
+fn Model.has_bots_order(self, seat: Int) -> Bool {
+  @given[seat] is none and (not @is_here[seat] or @returned.has(seat))
+}
+
 fn Model.move_on(edit self) -> Turn {
-  is_waiting = any seat in 0..@given.size { @is_here[seat] and @given[seat] is none }
+  is_waiting = any seat in 0..@given.size { @given[seat] is none and not @has_bots_order(seat) }
   if not @has_broken and (@seconds_left <= 0 or not is_waiting) {
     self = Model { ..self, has_broken: true, seconds_left: 10 }
     return :report
@@ -139,8 +155,47 @@ fn give(edit town: Town, edit model: Model, seat: Seat, pick: Pick, now: Monoton
   if model.is_here.get(seat) != true { return }
   wording = orders.all[pick].wording(seat, model.given.size)
   [verb, target] = wording.words().list() else panic("an order is two words")
-  if not model.has_broken { model.given[seat] = wording }
+  if not model.has_broken {
+    model.given[seat] = wording
+    model.unseen.swap_remove(seat)
+  }
+
   town.act(names[seat], :order(verb, target), now)
+}
+
+fn leave(edit town: Town, edit model: Model, seat: Seat, now: MonotonicTime) {
+  if model.is_here.get(seat) != true { return }
+  town.leave(names[seat], now)
+  model.is_here[seat] = false
+}
+
+fn expect_unchanged(town: Town, before: Town, now: MonotonicTime) {
+  expect town.game == before.game and town.roll == before.roll and town.names() == before.names()
+  expect town.players.all(player => player.outbox.text.is_empty())
+  expect town.arrivals.remaining(arrival_limit, now)
+    == before.arrivals.remaining(arrival_limit, now)
+}
+
+// The name may be a leaver's, a connected player's or a stranger's.
+fn join(edit town: Town, edit model: Model, seat: Seat, now: MonotonicTime) {
+  before = copy town
+  if model.is_here.get(seat) != false {
+    expect town.join(names[seat], now) fails :game_under_way
+    expect_unchanged(town, before, now)
+  } else if town.arrivals.remaining(arrival_limit, now) == 0 {
+    expect town.join(names[seat], now) fails :too_busy
+    expect_unchanged(town, before, now)
+  } else {
+    town.join(names[seat], now)
+    expect town.running_game().totals == before.running_game().totals
+    expect town.roll == before.roll + [Keeper.person(names[seat])]
+    expect read_news(edit town).all(news => news.starts_with("{names[seat]} is back. In town: "))
+    model.is_here[seat] = true
+    if not model.has_broken {
+      model.returned.add(seat)
+      model.unseen.add(seat)
+    }
+  }
 }
 
 // Reads the player's news, and then has them look.
@@ -155,7 +210,7 @@ fn check_player(edit town: Town, model: Model, turn: Turn, seat: Seat, now: Mono
     for other, given in model.given {
       row = news.lines().first_where(line => line.starts_with(district_name(other))) else ""
       expect row.words().get(1) == model.name(other)
-      expect if given is none and not model.is_here[other] {
+      expect if model.has_bots_order(other) {
         orders.all.any(order => row.contains(order.wording(other, model.given.size)))
       } else {
         row.contains(given else "(none)")
@@ -171,7 +226,8 @@ fn check_player(edit town: Town, model: Model, turn: Turn, seat: Seat, now: Mono
     seen.contains(" in {model.seconds_left} s")
   }
 
-  expect seen.contains("units on {district_name(seat)} Hill") == not model.has_broken
+  expect seen.contains("units on {district_name(seat)} Hill")
+    == not (model.has_broken or model.returned.has(seat))
   if not is_over {
     neighbor = (seat + 1) % model.given.size
     shown = model.name(neighbor)
@@ -179,10 +235,10 @@ fn check_player(edit town: Town, model: Model, turn: Turn, seat: Seat, now: Mono
   }
 
   marked = seen.lines().first_where(line => line.starts_with("> ")).map(line => line[2..17].trim())
-  expect marked == if model.has_broken { none } else { model.given[seat] }
+  expect marked == if model.has_broken or model.unseen.has(seat) { none } else { model.given[seat] }
 }
 
-test "a game agrees with a plain model, whoever orders, leaves or waits" (
+test "a game agrees with a plain model, whoever orders, leaves, comes back or waits" (
   size: TownSize,
   steps: List<Step>,
 ) {
@@ -191,17 +247,18 @@ test "a game agrees with a plain model, whoever orders, leaves or waits" (
   var model = Model { is_here: List.filled(size, true), given: List.filled(size, none) }
   for seat in 0..size { check_player(edit town, model, :forecast, seat, now) }
 
-  // The waits at the end see each game through.
-  for step in steps + List.filled(15, Step.wait(:nearly_all)) {
+  // Generated steps alone would seldom use up the arrivals. The waits see each game through.
+  churn = List.filled(each(0, 7), [Step.leave(1), :join(1)]).flat_map(pair => pair)
+  for step in churn + steps + List.filled(15, Step.wait(:nearly_all)) {
     match step {
       :give(seat, pick) => give(edit town, edit model, seat, pick, now)
       :all_give(pick) => for seat in 0..size {
-        if model.given[seat] is none { give(edit town, edit model, seat, pick, now) }
+        // Once the storm breaks, a player who came back is too late to replace a bot's order.
+        is_awaited = model.given[seat] is none and not model.has_bots_order(seat)
+        if is_awaited { give(edit town, edit model, seat, pick, now) }
       }
-      :leave(seat) => if model.is_here.get(seat) == true {
-        town.leave(names[seat], now)
-        model.is_here[seat] = false
-      }
+      :leave(seat) => leave(edit town, edit model, seat, now)
+      :join(seat) => join(edit town, edit model, seat, now)
       :chatter(seat) => if model.is_here.get(seat) == true {
         for action in [Action.start, :say("hold on"), :order("clear", "nowhere")] {
           town.act(names[seat], action, now)
@@ -564,4 +621,67 @@ test "a bot gives the same order whatever rain and orders the others have" {
   }
 
   expect deals == 4  // Each of the two others has a total, and a part on the hill.
+}
+
+// All that's told before the storm to someone who takes Bob's name after he has left.
+fn heard_in_bobs_name(take town: Town, order: orders.Order?, now: MonotonicTime) -> Text {
+  if order?.wording(1, 3) is some(wording) {
+    [verb, target] = wording.words().list() else panic("an order is two words")
+    town.act("bob", :order(verb, target), now)
+  }
+
+  town.leave("bob", now)
+  town.join("bob", now)
+  town.act("bob", :look, now)
+  town.act("bob", :order("weigh", "hill"), now)
+  town.act("bob", :look, now)
+  town.take_outbox("bob").text
+}
+
+test "someone who comes back in mid-storm is told the same whatever anyone's secrets are" {
+  now = Clock.monotonic()
+  plain = with Random = RiggedRandom { high_draw: 0 } { started(3, now) }
+  expected = heard_in_bobs_name(plain, none, now)
+  for order in orders.all { expect heard_in_bobs_name(plain, order, now) == expected }
+
+  var deals = 0
+  for high_draw in 1..=21 {
+    rigged = with Random = RiggedRandom { high_draw } { started(3, now) }
+    if rigged.running_game().view("ann")?.town != plain.running_game().view("ann")?.town {
+      continue
+    }
+
+    if rigged.game != plain.game { deals += 1 }
+    expect heard_in_bobs_name(rigged, none, now) == expected
+  }
+
+  expect deals == 6  // Each district has a total, and a part on the hill.
+}
+
+test "coming back doesn't renew an allowance for talk" {
+  now = Clock.monotonic()
+  var town = started(3, now)
+  for _ in 0..3 { town.act("bob", :say("hey"), now) }
+  town.leave("bob", now)
+  town.join("bob", now)
+  for _ in 0..5 { town.act("bob", :say("hey"), now) }
+  expect town.take_outbox("ann").text.count("<bob> hey") == 5
+}
+
+test "a player who comes back for the last storm wins under their own name" {
+  // With the same rain and drains everywhere and no orders, every district scores.
+  var now = Clock.monotonic()
+  var town = with Random = RiggedRandom { high_draw: 0 } { started(4, now) }
+  with Random = RiggedRandom { high_draw: 0 } {
+    for _ in 0..8 {
+      now += 90s
+      town.keep_time(now)
+    }
+  }
+
+  town.leave("bob", now)
+  town.join("bob", now)
+  town.act("bob", :order("clear", "outfall"), now)
+  town.keep_time(now + 90s)
+  expect town.take_outbox("ann").text.contains("The game goes to Birch (bob).")
 }
