@@ -38,6 +38,8 @@ pub spec fn Game.keeps_districts(self, before: Game) -> Bool {
   }
 }
 
+pub spec fn Game.stand_ins(self) -> Int { @players.count(player => player is :stand_in(_)) }
+
 pub table Refusal | advice: Str {
   between_storms  | "Too late: that storm has broken. Wait for the next forecast."
   no_such_order   | "That isn't one of your orders. Type `look` to see them."
@@ -82,6 +84,7 @@ pub fn Game.forecast_storm(edit self) {
 // A bot takes this person's district until the game ends or they come back.
 pub fn Game.hand_to_stand_in(edit self, player: Str) {
   claim @hands_over(old self, player)
+  claim @stand_ins() == (old self).stand_ins() + 1
   claim every other: Text {
     other == player or @has_order_from(other) == (old self).has_order_from(other)
   }
@@ -114,9 +117,28 @@ pub fn Game.has_stand_in_for(self, player: Str) -> Bool {
 // This person takes their district back from their stand-in. Anyone can give their name, so they
 // aren't shown the rain or the order that it already has for a coming storm.
 pub fn Game.hand_back(edit self, player: Str) {
+  claim @hands_back(old self, player)
+  claim @stand_ins() == (old self).stand_ins() - 1
+
   seat = @players.find_where(it => it.stands_in_for(player)) else panic("they have a stand-in")
   @players[seat] = :person(player)
   if edit @plans is some(plans) { plans.hide_secrets(seat) }
+}
+
+// The player has the district that their stand-in had, and any coming storm's secrets are hidden
+// there. No score, order or other district has changed.
+pub spec fn Game.hands_back(self, before: Game, player: Str) -> Bool {
+  before.players.find_where(it => it.stands_in_for(player)) is some(seat)
+    and @storm == before.storm
+    and @totals == before.totals
+    and @players.size == before.players.size
+    and @players[seat] == :person(player)
+    and (every other, was in before.players { other == seat or @players[other] == was })
+    and if before.plans is some(planned) {
+      @plans is some(plans) and plans.hides(planned, seat)
+    } else {
+      @plans is none
+    }
 }
 
 // If a bot has this district, and the coming storm has no order from it yet, the bot gives one.
@@ -170,6 +192,19 @@ pub proof fn stand_ins_look_alike(
 ) {
   require before.0.looks_alike(before.1, viewer)
   require after.0.hands_over(before.0, leaver) and after.1.hands_over(before.1, leaver)
+
+  claim after.0.looks_alike(after.1, viewer)
+}
+
+// Nor can they once someone has come back, even if that's the viewer.
+pub proof fn returns_look_alike(
+  before: (Game, Game),
+  after: (Game, Game),
+  viewer: Str,
+  player: Str,
+) {
+  require before.0.looks_alike(before.1, viewer)
+  require after.0.hands_back(before.0, player) and after.1.hands_back(before.1, player)
 
   claim after.0.looks_alike(after.1, viewer)
 }

@@ -9,6 +9,9 @@ import ./weather { Forecast }
 pub type Plans { forecast: Forecast, orders: List<Order?>, hidden: List<Hidden> }
   claim @orders.size == @forecast.town.size and @hidden.size == @orders.size
 
+  // Only an order that has been given is ever hidden.
+  claim every seat, hidden in @hidden { not hidden.order or @orders[seat] is not none }
+
 // Which of a district's secrets are left out of its own view, because they were someone else's.
 data Hidden { rain: Bool = false, order: Bool = false }
 
@@ -29,7 +32,17 @@ pub fn Plans.give(edit self, seat: Seat, order: Order) {
 
 // Whoever has the district from now on sees neither its rain nor the order that it has so far.
 pub fn Plans.hide_secrets(edit self, seat: Seat) {
+  require @has_ordered(seat)
+  claim @hides(old self, seat)
+
   @hidden[seat] = Hidden { rain: true, order: true }
+}
+
+// The district's rain and order are hidden, and nothing else has changed.
+pub spec fn Plans.hides(self, before: Plans, seat: Int) -> Bool {
+  @forecast == before.forecast and @orders == before.orders and every at, hidden in @hidden {
+    if at == seat { hidden.rain and hidden.order } else { hidden == before.hidden[at] }
+  }
 }
 
 // Everyone may know that a district has given an order, but not which.
@@ -52,6 +65,7 @@ pub fn Plans.view(self, seat: Seat) -> View {
 pub proof fn view_keeps_secrets(a: Plans, b: Plans, seat: Seat) {
   require a.forecast.town == b.forecast.town and seat < a.orders.size
   require a.forecast.rain[seat] == b.forecast.rain[seat] and a.orders[seat] == b.orders[seat]
+  require a.hidden[seat] == b.hidden[seat]
 
   claim a.view(seat) == b.view(seat)
 }
@@ -63,18 +77,22 @@ pub spec fn Plans.has_order_from(self, seat: Int) -> Bool {
 // The district has an order, which is the one that it had if it had any. Nothing else has changed.
 pub spec fn Plans.fills_in(self, before: Plans, seat: Int) -> Bool {
   @forecast == before.forecast
+    and @hidden == before.hidden
     and @has_order_from(seat)
     and every at, was in before.orders { @orders[at] == was or (at == seat and was is none) }
 }
 
-// The two differ at most in the secrets of the districts that this player doesn't look after.
+// The two differ at most in the secrets of the districts that this player doesn't look after, and
+// in those of their own district that are hidden from them.
 pub spec fn Plans.look_alike(self, other: Plans, players: [Keeper], viewer: Str) -> Bool {
   @forecast.town == other.forecast.town
     and players.size == @orders.size
     and every seat in 0..players.size {
       (@orders[seat] is none) == (other.orders[seat] is none)
         and if players[seat].is_person(viewer) {
-          @forecast.rain[seat] == other.forecast.rain[seat] and @orders[seat] == other.orders[seat]
+          @hidden[seat] == other.hidden[seat]
+            and (@hidden[seat].rain or @forecast.rain[seat] == other.forecast.rain[seat])
+            and (@hidden[seat].order or @orders[seat] == other.orders[seat])
         }
     }
 }

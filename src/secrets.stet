@@ -3,13 +3,16 @@
 part of town
 
 // Both are waiting for a storm. They differ at most in the secrets of players other than the
-// viewer, and in what those players have been told.
+// viewer, and in what those players have been told. A stand-in is another player, so a viewer who
+// comes back may do so to a district whose rain and order differ.
 spec fn Town.looks_alike(self, other: Town, viewer: Name) -> Bool {
   @game is some(game)
     and other.game is some(other_game)
     and game.looks_alike(other_game, viewer)
     and @deadline == other.deadline
     and @roll == other.roll
+    and @arrivals == other.arrivals
+    and @spare_talk == other.spare_talk
     and players_look_alike(@players, other.players, viewer)
 }
 
@@ -32,7 +35,7 @@ pub proof fn briefing_keeps_secrets(a: Town, b: Town, viewer: Name, now: Monoton
   claim a.situation(viewer, now) == b.situation(viewer, now)
 }
 
-// The three functions below cover each way that the hall can change a town. Whatever any player
+// The functions below cover each way that the hall can change a town. Whatever any player
 // does, and however much time passes, the viewer is told the same in both.
 pub fn action_keeps_secrets(
   edit a: Town,
@@ -49,6 +52,10 @@ pub fn action_keeps_secrets(
     return order_keeps_secrets(edit a, edit b, viewer, actor, (verb, target), (verb, target), now)
   }
 
+  if action is :say(message) {
+    return talk_keeps_secrets(edit a, edit b, viewer, actor, message, now)
+  }
+
   proof briefing_keeps_secrets(a, b, viewer, now)
   a.act(actor, action, now)
   b.act(actor, action, now)
@@ -56,10 +63,50 @@ pub fn action_keeps_secrets(
   // The search is much shorter if it takes `looks_alike` a part at a time.
   prove if action is :start { a.looks_alike(b, viewer) }
   prove a.deadline == b.deadline
+  prove a.roll == b.roll and a.arrivals == b.arrivals and a.spare_talk == b.spare_talk
   prove a.game is some(game) and b.game is some(other) and game.looks_alike(other, viewer)
   prove a.players.size == b.players.size
   prove every at in 0..a.players.size { a.players[at].name == b.players[at].name }
   prove every at in 0..a.players.size { a.players[at].talk == b.players[at].talk }
+  proof_only(a.looks_alike(b, viewer))
+}
+
+fn talk_keeps_secrets(
+  edit a: Town,
+  edit b: Town,
+  viewer: Name,
+  speaker: Name,
+  message: Str,
+  now: MonotonicTime,
+) -> ProofOnly<Bool> fails nothing {
+  proved require a.looks_alike(b, viewer)
+  claim result by {
+    unfold Town.act
+    unfold Town.say
+  }
+
+  // The speaker has the same place in both towns, and so the same allowance.
+  spec place = a.players.find_where(player => player.name == speaker)
+  prove place == b.players.find_where(player => player.name == speaker)
+  prove if place is some(at) { identical(a.players[at].talk, b.players[at].talk) }
+
+  prove every at in 0..a.players.size {
+    a.players[at].name != viewer or identical(a.players[at].outbox, b.players[at].outbox)
+  }
+
+  a.act(speaker, :say(message), now)
+  b.act(speaker, :say(message), now)
+  prove a.players.size == b.players.size
+  prove place is some(at) and a.players[at].talk == b.players[at].talk
+  prove every at in 0..a.players.size { a.players[at].name == b.players[at].name }
+  prove every at in 0..a.players.size { a.players[at].name != speaker or at == place }
+  prove every at in 0..a.players.size { a.players[at].talk == b.players[at].talk }
+  prove every at in 0..a.players.size {
+    a.players[at].name != viewer or a.players[at].outbox == b.players[at].outbox
+  } by {
+    cases at == place
+  }
+
   proof_only(a.looks_alike(b, viewer))
 }
 
@@ -75,6 +122,8 @@ pub fn leaving_keeps_secrets(
 
   proof same_players_remain(a.players, b.players, viewer, leaver)
   prove a.awaits_other_than(leaver) == b.awaits_other_than(leaver)
+  prove a.players.find_where(player => player.name == leaver)
+    == b.players.find_where(player => player.name == leaver)
   spec before = (a.running_game(), b.running_game())
 
   a.leave(leaver, now)
@@ -89,12 +138,55 @@ pub fn leaving_keeps_secrets(
   }
 
   prove if a.coming_storm() is not none { a.deadline == b.deadline and a.roll == b.roll }
+  prove a.arrivals == b.arrivals and a.spare_talk == b.spare_talk
+
   prove if a.coming_storm() is not none { players_look_alike(a.players, b.players, viewer) }
   proof_only(are_secrets_kept(a, b, viewer))
 }
 
+// The visitor may be the viewer, coming back to a district whose rain and order differ.
+pub fn joining_keeps_secrets(
+  edit a: Town,
+  edit b: Town,
+  viewer: Name,
+  visitor: Name,
+  now: MonotonicTime,
+) -> ProofOnly<Bool> fails nothing {
+  proved require a.looks_alike(b, viewer)
+  claim result by {
+    unfold Town.join
+    unfold Town.come_back
+  }
+
+  spec before = (a.running_game(), b.running_game())
+  prove a.is_connected(visitor) == b.is_connected(visitor)
+
+  refusal = try_to_join(edit a, visitor, now)
+  is_same_reply = refusal == try_to_join(edit b, visitor, now)
+
+  prove is_same_reply
+  prove a.running_game().looks_alike(b.running_game(), viewer) by {
+    if refusal is none {
+      returns_look_alike(before, (a.running_game(), b.running_game()), viewer, visitor)
+    }
+  }
+
+  prove a.deadline == b.deadline and a.roll == b.roll
+  prove if refusal is none and visitor == viewer {
+    a.running_game().view(viewer) == b.running_game().view(viewer)
+  }
+
+  prove players_look_alike(a.players, b.players, viewer)
+  proof_only(a.looks_alike(b, viewer) and is_same_reply)
+}
+
+fn try_to_join(edit town: Town, name: Name, now: MonotonicTime) -> Refusal? {
+  town.join(name, now) catch refusal { return refusal }
+  none
+}
+
 // The rest of a town's public methods that change it. Add a case for each new one.
-pub type Upkeep = join | keep_time | tell(Text) | take_outbox
+pub type Upkeep = keep_time | tell(Text) | take_outbox
 
 pub fn upkeep_keeps_secrets(
   edit a: Town,
@@ -109,7 +201,6 @@ pub fn upkeep_keeps_secrets(
 
   var is_same_reply = true
   match upkeep {
-    :join => is_same_reply = try_to_join(edit a, player, now) == try_to_join(edit b, player, now)
     :keep_time => {
       a.keep_time(now)
       b.keep_time(now)
@@ -124,11 +215,6 @@ pub fn upkeep_keeps_secrets(
   }
 
   proof_only(are_secrets_kept(a, b, viewer) and is_same_reply)
-}
-
-fn try_to_join(edit town: Town, name: Name, now: MonotonicTime) -> Refusal? {
-  town.join(name, now) catch refusal { return refusal }
-  none
 }
 
 // The same holds if another player gives one order in one town, and any other order in the other.
@@ -163,6 +249,9 @@ pub fn order_keeps_secrets(
 
   a.act(actor, :order(in_a.0, in_a.1), now)
   b.act(actor, :order(in_b.0, in_b.1), now)
+  prove (a.coming_storm() is none) == (b.coming_storm() is none)
+  prove if a.coming_storm() is not none { a.running_game().looks_alike(b.running_game(), viewer) }
+  prove if a.coming_storm() is not none { players_look_alike(a.players, b.players, viewer) }
   proof_only(are_secrets_kept(a, b, viewer))
 }
 

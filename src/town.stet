@@ -6,7 +6,7 @@ import rate_limit { Bucket, BucketLimit }
 import ./bots { Skill }
 import ./command { Action, Name }
 import ./drains { district_name, max_districts, min_districts }
-import ./game { Game, stand_ins_look_alike, storms_per_game }
+import ./game { Game, returns_look_alike, stand_ins_look_alike, storms_per_game }
 import ./keepers { Keeper }
 import ./screens
 import ./speech { is_speech }
@@ -53,6 +53,11 @@ pub type Town {
   // Bots count toward the five.
   claim @roll.size <= 5
 
+  // Each person is on the roll. No stand-in is, but it has room for their people to come back.
+  claim every player in @players { @roll.has(:person(player.name)) }
+  claim @roll.count(keeper => keeper is :stand_in(_)) == 0
+  claim @places_held() <= 5
+
   // A game never waits without a deadline.
   claim @game is none or @deadline is not none
 
@@ -82,6 +87,23 @@ pub type Town {
 
   // A game goes on until its fifth storm, and only a storm's breaking changes its scores.
   claim every pub method { @carries_on_game(old self) }
+
+  // Nobody can take a district from a person who is still connected, or from a bot that was added.
+  claim every pub method { @ousts_nobody(old self) }
+
+spec fn Town.ousts_nobody(self, before: Town) -> Bool {
+  if before.game is some(was) and @game is some(game) {
+    game.players == was.players or every seat, keeper in was.players {
+      game.players.get(seat) == keeper
+        or keeper is :stand_in(_)
+        or (keeper is :person(name) and every player in @players { player.name != name })
+    }
+  }
+}
+
+spec fn Town.places_held(self) -> Int {
+  @roll.size + if @game is some(game) { game.stand_ins() } else { 0 }
+}
 
 spec fn Town.carries_on_game(self, before: Town) -> Bool {
   if before.game is some(was) {
@@ -153,6 +175,12 @@ spec fn Town.has_waited_for_others(self, before: Town, actor: Name) -> Bool {
   }
 }
 
+spec fn Town.awaits_someone(self) -> Bool {
+  @game is some(game)
+    and game.is_planning()
+    and any player in @players { not game.has_order_from(player.name) }
+}
+
 // A storm is coming, and some other person who is still connected has yet to give an order.
 spec fn Town.awaits_other_than(self, name: Name) -> Bool {
   @game is some(game)
@@ -193,45 +221,62 @@ pub fn Town.join(edit self, name: Name, now: MonotonicTime) fails Refusal {
   }
 
   // A refusal displaces no bot.
-  claim if fails { @roll == old @roll and @players == old @players }
+  claim if fails {
+    @roll == old @roll and @players == old @players and @game == old @game
+  }
+
+  // Nobody gets in under the name of someone who's still connected.
+  claim if succeeds {
+    every player in old @players { player.name != name }
+  }
+
+  // Someone who gets into a game takes over from their own stand-in, and displaces nobody.
+  claim if succeeds and old @game is some(was) {
+    @game is some(game) and game.hands_back(was, name) and @roll == old @roll + [:person(name)]
+  }
+
+  // Only a lack of arrivals keeps out someone who has left and has a stand-in.
+  claim if old @game is some(was) and was.players.has(:stand_in(name)) {
+    succeeds or fails :too_busy or any player in old @players { player.name == name }
+  }
 
   if @game is not none { return @come_back(name, now) }
   if @is_full() and @newest_bot() is none { fail Refusal.town_full }
   if @is_connected(name) { fail Refusal.name_taken }
   if @arrivals.try_take(arrival_limit, now) is not :allowed { fail Refusal.too_busy }
   if @is_full() { @dismiss_newest_bot(now) }
-  @connect(name, now)
-  @enroll(:person(name), now)
+  @admit(name, now)
+  @announce_arrival(name, now)
 }
 
 // The only way into a game that has begun is in place of one's own stand-in.
 fn Town.come_back(edit self, name: Name, now: MonotonicTime) fails Refusal {
+  require not @is_empty()  // A town goes when its last person does.
+
   if @is_connected(name) or not @running_game().has_stand_in_for(name) {
     fail Refusal.game_under_way
   }
 
   if @arrivals.try_take(arrival_limit, now) is not :allowed { fail Refusal.too_busy }
   @running_game().hand_back(name)
-  @roll.push(:person(name))
-  @connect(name, now)
+  @admit(name, now)
   @tell_everyone("{name} is back. {@roll_call(now)}\n")
   @tell(name, @situation(name, now))
 }
 
 fn Town.is_connected(self, name: Name) -> Bool { @players.any(player => player.name == name) }
 
-fn Town.connect(edit self, name: Name, now: MonotonicTime) {
+fn Town.admit(edit self, name: Name, now: MonotonicTime) {
+  proved require not @is_connected(name) and @places_held() < 5
+
   talk = @spare_talk.pop() else Bucket.full(talk_limit, now)
   @players.push(Player { name, talk })
+  @roll.push(:person(name))
 }
 
 fn Town.is_full(self) -> Bool { @roll.size >= max_districts }
 
-fn Town.enroll(edit self, take keeper: Keeper, now: MonotonicTime) {
-  proved require not @is_full()
-
-  name = keeper.name()
-  @roll.push(keeper)
+fn Town.announce_arrival(edit self, name: Str, now: MonotonicTime) {
   @tell_everyone("{name} has joined. {@roll_call(now)}\n")
 }
 
@@ -243,17 +288,33 @@ pub fn Town.leave(edit self, name: Name, now: MonotonicTime) {
     @game is some(game) and old @game is some(was) and game.hands_over(was, name)
   }
 
+  var news = "{name} has left"
+  if @game is some(game) {
+    news.add(", and a bot takes over {district_name(game.seat(name))}")
+  }
+
+  @give_up_place(name)
+  @tell_everyone("{news}. {@roll_call(now)}\n")
+  @break_storm_if_all_ordered(now)
+}
+
+fn Town.give_up_place(edit self, name: Name) {
+  claim @ousts_nobody(old self) and @carries_on_game(old self)
+  claim @awaits_someone() == (old self).awaits_other_than(name)
+  claim @players == (old @players).filter(player => player.name != name)
+  claim @roll == (old @roll).filter(keeper => not keeper.is_person(name))
+  claim (old @players).find_where(player => player.name == name) is some(at)
+    and @spare_talk == old @spare_talk + [(old @players)[at].talk]
+  claim if old @game is some(was) {
+    @game is some(game) and game.hands_over(was, name)
+  } else {
+    @game is none
+  }
+
   @spare_talk.push(@player(name).talk)
   @players.retain(player => player.name != name)
   @roll.retain(keeper => not keeper.is_person(name))
-  var news = "{name} has left"
-  if edit @game is some(game) {
-    news.add(", and a bot takes over {district_name(game.seat(name))}")
-    game.hand_to_stand_in(name)
-  }
-
-  @tell_everyone("{news}. {@roll_call(now)}\n")
-  @break_storm_if_all_ordered(now)
+  if edit @game is some(game) { game.hand_to_stand_in(name) }
 }
 
 pub fn Town.act(edit self, name: Name, action: Action, now: MonotonicTime) {
@@ -292,6 +353,12 @@ pub fn Town.keep_time(edit self, now: MonotonicTime) {
 }
 
 fn Town.say(edit self, name: Name, message: Str, now: MonotonicTime) {
+  // Only the speaker's allowance is used.
+  claim @players.size == (old @players).size
+  claim every at, was in old @players {
+    @players[at].name == was.name and (was.name == name or @players[at].talk == was.talk)
+  }
+
   lines = speech.wrap(message)
 
   // This fails if even a full allowance wouldn't cover the lines.
@@ -312,7 +379,9 @@ fn Town.add_bot(edit self, name: Name, skill: Skill, now: MonotonicTime) {
     return @tell(name, "Too many have just come and gone. Try again soon.\n")
   }
 
-  @enroll(:bot(skill, @roll.count(keeper => keeper is :bot(_, _)) + 1), now)
+  bot = Keeper.bot(skill, @roll.count(keeper => keeper is :bot(_, _)) + 1)
+  @roll.push(bot)
+  @announce_arrival(bot.name(), now)
 }
 
 fn Town.remove_bot(edit self, name: Name, now: MonotonicTime) {
@@ -331,6 +400,7 @@ fn Town.dismiss_newest_bot(edit self, now: MonotonicTime) {
 }
 
 fn Town.start(edit self, name: Name, now: MonotonicTime) {
+  claim if (old self).is_ready_to_start(now) { @coming_storm() == 1 }
   claim @tells_only_briefings(old self, "{name} has started the game.\n", now)
 
   if @game is not none { return @tell(name, "The game has already started.\n") }
@@ -357,6 +427,9 @@ fn Town.forecast_storm(edit self, now: MonotonicTime) {
 
 // The others hear only that a player has given an order, and not if they change it.
 fn Town.give_order(edit self, name: Name, verb: Str, target: Str, now: MonotonicTime) {
+  claim @ousts_nobody(old self)
+  claim @has_waited_for_others(old self, name)
+  claim if (old self).waits_only_for_people() { @waits_only_for_people() }
   claim @carries_on_game(old self)
   claim @keeps_pause(old self, now)
 
@@ -377,6 +450,10 @@ fn Town.give_order(edit self, name: Name, verb: Str, target: Str, now: Monotonic
 fn Town.yet_to_order(self) -> List<Text> { @running_game().yet_to_order(@names()) }
 
 fn Town.break_storm_if_all_ordered(edit self, now: MonotonicTime) {
+  claim @players.size == (old @players).size
+  claim every at, was in old @players { @players[at].name == was.name }
+  claim if old @game is some(was) and @game is some(game) { game.players == was.players }
+  claim (@coming_storm() is not none) == (old self).awaits_someone()
   claim if (old self).coming_storm() is not none and (old self).yet_to_order().is_empty() {
     @coming_storm() is none
   } else {
