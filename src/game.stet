@@ -70,6 +70,7 @@ pub fn Game.forecast_storm(edit self) {
 
   var plans = Plans(weather.deal(@players.size))
   for seat in 0..@players.size {
+    // So far, just the bots before this seat have given orders.
     invariant every at, player in @players {
       plans.has_order_from(at) == (at < seat and player is not :person(_))
     }

@@ -66,7 +66,6 @@ pub fn action_keeps_secrets(
   prove a.roll == b.roll and a.arrivals == b.arrivals and a.spare_talk == b.spare_talk
   prove a.game is some(game) and b.game is some(other) and game.looks_alike(other, viewer)
   prove a.players.size == b.players.size
-  prove every at in 0..a.players.size { a.players[at].name == b.players[at].name }
   prove every at in 0..a.players.size { a.players[at].talk == b.players[at].talk }
   proof_only(a.looks_alike(b, viewer))
 }
@@ -122,8 +121,6 @@ pub fn leaving_keeps_secrets(
 
   proof same_players_remain(a.players, b.players, viewer, leaver)
   prove a.awaits_other_than(leaver) == b.awaits_other_than(leaver)
-  prove a.players.find_where(player => player.name == leaver)
-    == b.players.find_where(player => player.name == leaver)
   spec before = (a.running_game(), b.running_game())
 
   a.leave(leaver, now)
@@ -138,8 +135,6 @@ pub fn leaving_keeps_secrets(
   }
 
   prove if a.coming_storm() is not none { a.deadline == b.deadline and a.roll == b.roll }
-  prove a.arrivals == b.arrivals and a.spare_talk == b.spare_talk
-
   prove if a.coming_storm() is not none { players_look_alike(a.players, b.players, viewer) }
   proof_only(are_secrets_kept(a, b, viewer))
 }
