@@ -2,7 +2,8 @@
 """Plays whole games in many towns at once against the built server, over real sockets.
 
 The players know only what they read. They work each storm out for themselves, by the text of the
-`rules` command, and compare that with the server's charts and report.
+`rules` command, and compare that with the server's charts and report. In each pause, one of them
+drops their connection and comes back.
 """
 import asyncio
 import os
@@ -16,11 +17,11 @@ DISTRICTS = ["alder", "birch", "cedar", "daisy", "elder"]
 
 
 class Player:
-    async def join(self, name, town):
+    async def join(self, name, town, greeting="has joined"):
         self.name = name
         self.reader, self.writer = await asyncio.open_connection("127.0.0.1", PORT)
         self.send(f"join {name} {town}")
-        await self.read_until("has joined")
+        await self.read_until(greeting)
         return self
 
     def send(self, line):
@@ -179,13 +180,23 @@ async def say_longest_lines(players):
             assert (await player.read_until("<p0>")).splitlines()[-1] == "<p0> " + "x" * 64
 
 
+async def drop_and_come_back(player, town, witness):
+    """The `join` has 400 bytes."""
+    player.writer.transport.abort()
+    await witness.read_until(f"{player.name} has left, and a bot takes over")
+    await player.join(player.name, town.rjust(400 - len(f"join {player.name} ")), "is back")
+
+
 async def play(town, size):
     players = [await Player().join(f"p{seat}", town) for seat in range(size)]
     districts = DISTRICTS[:size]
     points, totals = [0] * size, [0] * size
     await say_longest_lines(players)
     players[-1].send("start")
-    for _ in range(5):
+    for number in range(5):
+        if number > 0:
+            seat = number % size
+            await drop_and_come_back(players[seat], town, witness=players[seat - 1])
         briefings = [await player.read_until("The storm breaks in") for player in players]
         orders = [random.choice(re.findall(r"^  (\w+ [a-z]+)  .*->", text, re.M)) for text in briefings]
         for player, order in zip(players, orders):
