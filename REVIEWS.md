@@ -27,3 +27,22 @@ Each of these slips, made in a scratch copy, still passed `stet prove`. None is 
 - Taking the wrong name out of a town when a connection ends.
 - Going straight from storm 1 to storm 5.
 - Replacing the rain that was dealt with 50 units on every street.
+
+## 2027-01-07, second review, at 769d94a
+**No bug found.**
+
+### What was tried
+All of this was against the built server, over loopback, in places where the first review didn't look.
+- Links that really die, in the lobby and in a game, by having a client's socket discard every packet. See 1 below.
+- Holding up another town's storm with 1, 20 and 500 connections that stream blank lines, `look`, `rules` or one endless line, and read their replies. No deadline was more than a quarter of a second late.
+- A full server, at 14,936 connections. The next visitor was told so, a game kept its deadline, and a player who dropped came back.
+- 1,836 ways to type an order, right and wrong, from every district of towns of three, four and five. Each was taken or refused correctly, and `look` marked the last good one.
+- Every Unicode character in talk. Only control characters, line separators, direction marks and 128 private-use characters were refused. The rest arrived whole, under the speaker's name and within 80 columns.
+- Fairness and bots, in 170,000 storms as a player reads them. With random orders, each of three districts scored in 36% of 100,000 storms. Sharp bots and stand-ins scored in 57 to 58% with three districts and 42% with five, as README.md says. Ten restarts gave ten different first deals.
+- Three million commands on one connection, and 100,000 games left after one storm. The server stayed at 3 MB.
+- Freezing the server for 25 seconds across a deadline, shutting it down in mid-storm, a port that's in use, telnet's opening bytes, a last line with no end, and names and talk that look like commands or HTTP.
+
+### For the owner to decide
+README.md or NOTES.md allows both of these. The first review's five still stand.
+1. **A dead link keeps its player out for about 16 minutes, which is longer than a game.** This measures the first review's third point. Bob's link dies in storm 1, with 90 seconds to order, and Ann and Cat order at once in every storm. Bob gets no stand-in, and all five storms wait for their deadlines, so the game takes 8 minutes. From a new connection, his `join bob` gets `That town is in the middle of a game.` after each of the first four, and `That name is taken.` once the game has ended. The others got `bob has left` after 939 seconds, and after 1,034 in a town where nobody ordered. In a lobby with no news, it took 192. So someone whose phone or laptop changes networks can't come back at all, though that's a common way to drop. Should the server give up on a dead link sooner?
+2. **An order that's held up for longer than the pause counts for the next storm.** With `--seconds 5`, Bob sends `weigh hill` in storm 1, but the end of his line arrives only after storm 2 is forecast, as it could on a stalled link. Ann and Cat have ordered, so storm 2 breaks at once with that order, and he has no chance to change it. An order doesn't say which storm it's for.
