@@ -1,0 +1,135 @@
+#!/usr/bin/env python3
+"""Cuts players' links to the built server, and checks who is dropped and how soon.
+
+A link is cut by having the player's socket discard every packet that reaches it. It then answers
+nothing, and nothing closes. Each trial has a town of its own, and they all run at once.
+"""
+import asyncio
+import ctypes
+import os
+import socket
+import struct
+import subprocess
+import sys
+import time
+
+PORT = int(os.environ["PORT"])
+NOTICED_WITHIN = 45
+HARMLESS_OUTAGE = 10
+
+SO_ATTACH_FILTER, SO_DETACH_FILTER = 26, 27
+DISCARD_ALL = ctypes.create_string_buffer(struct.pack("HBBI", 0x06, 0, 0, 0))  # BPF's `ret #0`
+
+LEFT_GAME = "bob has left, and a bot takes over Birch. In town: ann, cat.\n"
+LEFT_TOWN = "bob has left. In town: ann, cat. A game needs 1 more. Wait, or type `add bot`.\n"
+
+
+class Player:
+    async def join(self, words, greeting="has joined"):
+        self.reader, self.writer = await asyncio.open_connection("127.0.0.1", PORT)
+        self.socket = self.writer.get_extra_info("socket")
+        self.heard = ""
+        self.send(f"join {words}")
+        await self.read_until(greeting)
+        return self
+
+    def send(self, line):
+        self.writer.write(f"{line}\n".encode())
+
+    async def read_until(self, marker, seconds=10):
+        ends = time.monotonic() + seconds
+        while marker not in self.heard:
+            try:
+                line = await asyncio.wait_for(self.reader.readline(), ends - time.monotonic())
+            except asyncio.TimeoutError:
+                raise AssertionError(f"{seconds:.0f} seconds passed without {marker!r}") from None
+            assert line, f"the connection closed before {marker!r}"
+            self.heard += line.decode()
+
+    def cut_link(self):
+        program = struct.pack("HP", 1, ctypes.addressof(DISCARD_ALL))
+        self.socket.setsockopt(socket.SOL_SOCKET, SO_ATTACH_FILTER, program)
+
+    def mend_link(self):
+        self.socket.setsockopt(socket.SOL_SOCKET, SO_DETACH_FILTER, 0)
+
+
+async def gather(town, in_game):
+    players = [await Player().join(f"{name} {town}") for name in ["ann", "bob", "cat"]]
+    if in_game:
+        players[0].send("start")
+    for player in players:
+        await player.read_until("The storm breaks in" if in_game else "cat has joined")
+    await asyncio.sleep(0.5)  # Bob's system may hold back its last acknowledgement.
+    return players
+
+
+async def talk(player, times):
+    """Says a line at each of those seconds from now."""
+    began = time.monotonic()
+    for at in times:
+        await asyncio.sleep(began + at - time.monotonic())
+        player.send(f"say at {at}.")
+
+
+async def link_dies(town, in_game, talk_at):
+    """Returns how long it took for the others to hear of it."""
+    ann, bob, cat = await gather(town, in_game)
+    bob.cut_link()
+    died = time.monotonic()
+    talking = asyncio.create_task(talk(cat, talk_at))
+    for player in [ann, cat]:
+        await player.read_until(LEFT_GAME if in_game else LEFT_TOWN, died + NOTICED_WITHIN - time.monotonic())
+    seconds = time.monotonic() - died
+    talking.cancel()
+    await Player().join(f"bob {town}", "bob is back" if in_game else "bob has joined")
+    return seconds
+
+
+async def link_recovers(town, in_game, talk_at):
+    ann, bob, cat = await gather(town, in_game)
+    ends = time.monotonic() + NOTICED_WITHIN
+    talking = asyncio.create_task(talk(cat, talk_at))
+    bob.cut_link()
+    await asyncio.sleep(HARMLESS_OUTAGE)
+    bob.mend_link()
+    await talking
+    await asyncio.sleep(ends - time.monotonic())
+
+    bob.send("say still here")
+    for player in [ann, bob, cat]:
+        await player.read_until("<bob> still here")
+        assert "has left" not in player.heard
+        assert all(f"<cat> at {at}.\n" in player.heard for at in talk_at)
+
+
+async def run_trials():
+    trials = [
+        (trial, in_game, talk_at)
+        for trial in [link_dies, link_recovers]
+        for in_game in [True, False]
+        for talk_at in [[], range(0, 45, 5)]
+    ]
+    runs = [trial(f"town{number}", *arguments) for number, (trial, *arguments) in enumerate(trials)]
+    results = await asyncio.gather(*runs, return_exceptions=True)
+    failures = [(trial, result) for trial, result in zip(trials, results) if isinstance(result, Exception)]
+    for (trial, *arguments), failure in failures:
+        print(f"{trial.__name__}{tuple(arguments)}: {failure!r}")
+    assert not failures, f"{len(failures)} of {len(trials)} trials failed"
+    seconds = [result for result in results if result is not None]
+    print(f"{len(trials)} trials: a dead link was noticed in {min(seconds):.1f} to {max(seconds):.1f} seconds")
+
+
+if sys.platform != "linux":
+    with open(os.environ["SKIP_FILE"], "w") as reason:
+        reason.write("cutting a link takes Linux's socket filters")
+    sys.exit()
+
+server = subprocess.Popen([os.environ["PROGRAM"], "--listen", f"127.0.0.1:{PORT}"], stdout=subprocess.PIPE)
+try:
+    assert server.stdout.readline().startswith(b"listening on")
+    asyncio.run(run_trials())
+    server.terminate()
+    assert server.wait(10) == 0
+finally:
+    server.kill()
