@@ -82,13 +82,18 @@ async def link_dies(town, in_game, talk_at):
         await player.read_until(LEFT_GAME if in_game else LEFT_TOWN, died + NOTICED_WITHIN - time.monotonic())
     seconds = time.monotonic() - died
     talking.cancel()
+
+    # Resends come at doubling intervals, so on a slower link than this one, news that's sent as an
+    # outage begins may not be sent again for twice its length.
+    assert 0 not in talk_at or seconds > 2 * HARMLESS_OUTAGE, f"dropped after {seconds:.1f} seconds"
     await Player().join(f"bob {town}", "bob is back" if in_game else "bob has joined")
     return seconds
 
 
-async def link_recovers(town, in_game, talk_at):
+async def link_recovers(town, in_game, talk_at, quiet_before=0):
     ann, bob, cat = await gather(town, in_game)
     ends = time.monotonic() + NOTICED_WITHIN
+    await asyncio.sleep(quiet_before)
     talking = asyncio.create_task(talk(cat, talk_at))
     bob.cut_link()
     await asyncio.sleep(HARMLESS_OUTAGE)
@@ -109,6 +114,15 @@ async def run_trials():
         for trial in [link_dies, link_recovers]
         for in_game in [True, False]
         for talk_at in [[], range(0, 45, 5)]
+    ]
+
+    # The system has one timer for a silent link and another for undelivered news, so it matters
+    # when the first news is sent, and how long the link had been silent.
+    trials += [(link_dies, at % 2 == 0, [at]) for at in range(NOTICED_WITHIN)]
+    trials += [
+        (link_recovers, quiet_before % 2 == 0, talk_at, quiet_before)
+        for quiet_before in range(12)
+        for talk_at in [[], [0], [3], [6], [9]]
     ]
     runs = [trial(f"town{number}", *arguments) for number, (trial, *arguments) in enumerate(trials)]
     results = await asyncio.gather(*runs, return_exceptions=True)
