@@ -60,4 +60,5 @@
 - A player may say five lines at once and then one every 2 seconds. Someone who joins after another has left takes over what remains of that allowance.
 - A message is refused if it has control characters, or else if it needs more than five lines, or else if the allowance doesn't cover all its lines. It then reaches nobody, and uses none of the allowance.
 - A line may have 400 bytes. A longer one is skipped, while news keeps arriving, or ends the connection of someone who hasn't joined.
-- A connection ends after 10 minutes of silence before joining, or 2 hours after. It also ends if its player stops reading.
+- A connection ends after 10 minutes of silence before joining, or 2 hours after. It also ends if its player stops reading, about 21 seconds after their system has no room for more.
+- A link that passes nothing either way counts as leaving within 45 seconds, in a game or not. An outage of 10 seconds or less drops nobody, and loses none of their news.

@@ -1,5 +1,6 @@
 // Handles one connection: first as a visitor, and then as a member of a town.
 import net
+import sockets { OptionValue, SocketOption, Sockets }
 import tasks
 import server/listener
 import ./command
@@ -17,9 +18,31 @@ pub const options: listener.Options = listener.Options {
   memory_per_connection: 64 << 10,
 }
 
+// The system gives up on a link that has answered no probe, or taken no news, for this long. News
+// that's sent just before the first limit starts the second, so twice this has to be under the 45
+// seconds in which a dead link is noticed. And it has to be over twice a harmless outage of 10
+// seconds, because news is sent again at doubling intervals.
+const link_timeout = 21s
+
+const link_options: List<(SocketOption, OptionValue)> = [
+  (:keepalive_idle, :time(5s)),
+  (:keepalive_interval, :time(1s)),
+  (:user_timeout, :time(link_timeout)),
+]
+
 pub fn handle_connection(edit connection: listener.Connection) {
+  watch_link(connection.socket)
   connection.send(guide.welcome)
   if admit(edit connection) is some(member) { serve_member(edit connection, member) }
+}
+
+// Has the system end the connection if its link dies. A player sees nothing of the probes.
+fn watch_link(socket: net.Conn) {
+  for (option, value) in link_options {
+    if Sockets.set_option(socket, option, value) is :failed(why) {
+      Log.line("couldn't set {option}, so a dead link may be noticed late: {why}")
+    }
+  }
 }
 
 // Talks to a visitor until they have joined a town. Returns none if they quit first.
