@@ -953,3 +953,18 @@ test "a player who comes back as the last order arrives sees no secret before th
     expect forecast_in(receive("bob")).contains("on Birch Hill")
   })
 }
+
+const give_key = "To come back, give your key: join NAME TOWN KEY\n"
+
+test "a rival can't play a leaver's district" with scenarios {
+  with_server(() => {
+    _ = start_game(["ann", "bob", "cat"])
+    _ = send("bob", "clear outfall")
+    close("bob")
+    _ = receive("rival")
+    reply = send("rival", "join bob\nclose alder")
+    _ = send("ann", "weigh hill")
+    expect row_of("Birch", send("cat", "weigh hill")) == ("bob*", "clear outfall")
+    expect reply.starts_with(give_key)
+  })
+}
