@@ -19,7 +19,7 @@ pub type Action =
   | add_bot(Skill)
   | remove_bot
 
-pub type Command = join(name: Name, town: Name) | act(Action) | help | rules | quit
+pub type Command = join(name: Name, town: Name, key: Text?) | act(Action) | help | rules | quit
 
 pub type Mistake = not_a_command | bad_name | unprintable
 
@@ -27,8 +27,9 @@ pub type Mistake = not_a_command | bad_name | unprintable
 pub fn parse(line: Str) -> Command fails Mistake {
   lowered = line.lower_ascii()
   match lowered.words().list() {
-    ["join", name] => :join(parse_name(name), parse_name("main"))
-    ["join", name, town] => :join(parse_name(name), parse_name(town))
+    ["join", name] => :join(parse_name(name), parse_name("main"), none)
+    ["join", name, town] => :join(parse_name(name), parse_name(town), none)
+    ["join", name, town, key] => :join(parse_name(name), parse_name(town), key)
     ["start"] => :act(:start)
     [verb, target] if verb is "clear" | "close" | "weigh" => :act(:order(verb, target))
     ["look"] => :act(:look)
@@ -59,8 +60,11 @@ pub fn Mistake.advice(self) -> Text {
   }
 }
 
-expect parse("  JOIN  Ann ") == :join("ann", "main")
-expect parse("join ann abcdefghijk1") == :join("ann", "abcdefghijk1")
+expect parse("  JOIN  Ann ") == :join("ann", "main", none)
+expect parse("join ann abcdefghijk1") == :join("ann", "abcdefghijk1", none)
+expect parse("JOIN BOB MAIN K3Y5K3Y5") == :join("bob", "main", "k3y5k3y5")
+expect parse("join bob main not-even-like-a-key") == :join("bob", "main", "not-even-like-a-key")
+expect parse("join bob main k3y5 k3y5") fails :not_a_command
 expect parse("join ann abcdefghijk12") fails :bad_name
 expect parse("join ann:") fails :bad_name
 expect parse("Clear Birch") == :act(:order("clear", "birch"))

@@ -43,7 +43,7 @@ pub unique type Member { pub readonly name: Name, town: Name } cleanup leave(nam
 pub fn join(name: Name, town_name: Name) -> Member fails Refusal {
   shared_state.change(Shared, (hall, tx) => {
     now = Clock.monotonic()
-    hall.towns.get_or_insert(town_name, Town(hall.time_to_order, now)).join(name, now)
+    hall.towns.get_or_insert(town_name, Town(town_name, hall.time_to_order, now)).join(name, now)
     tx.wake_all(news_of(town_name))
   })
 

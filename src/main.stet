@@ -5,7 +5,12 @@ import net
 import tasks
 import server/listener
 import ./hall { Shared }
+import ./keyring { Keyring }
 import ./talk
+import ./town { Town }
+
+// A key is read out in just one place, which tells it to its owner alone.
+claim never uses Keyring.reminder except [Town.show_key]
 
 type Seconds = Int where 1 <= it <= 600
 

@@ -20,6 +20,19 @@ fn gather(players: [Str], town: Str = "main") {
   for player in players { _ = receive(player) }
 }
 
+const key_advice = "To come back if you drop, type: join"
+
+// The key in the line that a player was sent.
+fn key_in(text: Str) -> Text {
+  line = text.lines().first_where(it => it.starts_with(key_advice)) else panic("no key was sent")
+  line.last_bytes(8)
+}
+
+// A key can't be predicted, so this puts KEY in its place, to compare with `key_line`.
+fn masked(text: Str) -> Text { text.replace(key_in(text), "KEY") }
+
+fn key_line(player: Str, town: Str = "main") -> Text { "{key_advice} {player} {town} KEY\n" }
+
 test "players hear who joins and leaves their own town" with scenarios {
   with_server(() => {
     expect receive("ann").contains("Dancing Manhole Covers")
@@ -391,7 +404,8 @@ test "someone who keeps joining and leaving can't drive out a slow reader" with 
     gather(["ann"])
     for visit in 0..700 { drop_in("visit{visit}") }
     expect not receive("ann").contains("You fell too far behind.")
-    expect send("ann", "look") == "In town: ann. A game needs 2 more. Wait, or type `add bot`.\n"
+    expect masked(send("ann", "look"))
+      == "In town: ann. A game needs 2 more. Wait, or type `add bot`.\n" + key_line("ann")
   })
 }
 
@@ -480,8 +494,8 @@ test "news arrives wherever a line is split, and the line is answered once" with
       "<ann> {message}\n"
     }
 
-    expect send("ann", line[split..] + "look")
-      == answer + "In town: ann, bob. A game needs 1 more. Wait, or type `add bot`.\n"
+    expect masked(send("ann", line[split..] + "look"))
+      == "{answer}In town: ann, bob. A game needs 1 more. {or_add_bot}" + key_line("ann")
   })
 }
 
@@ -589,8 +603,8 @@ test "bots are added at the end of the roll, under names that no person can have
   with_server(() => {
     _ = receive("ann")
     expect send("ann", "add bot") == "Join a town first: join NAME [TOWN]\n"
-    expect send("ann", "join ann")
-      == "ann has joined. In town: ann. A game needs 2 more. Wait, or type `add bot`.\n"
+    expect masked(send("ann", "join ann"))
+      == "ann has joined. In town: ann. A game needs 2 more. {or_add_bot}" + key_line("ann")
     expect send("ann", "remove bot") == "There's no bot to remove.\n"
     expect send("ann", "add bot")
       == "bot-1 has joined. In town: ann, bot-1. A game needs 1 more. {or_add_bot}"
@@ -637,7 +651,7 @@ test "a person who joins a full town displaces its newest bot" with scenarios {
     expect receive("ann") == ""
 
     joined = "bob has joined. In town: ann, bot-1, bot-2, bot-3, bob. {type_start}"
-    expect send("bob", "join bob") == joined
+    expect masked(send("bob", "join bob")) == joined + key_line("bob")
     expect receive("ann")
       == "bot-4 has left. In town: ann, bot-1, bot-2, bot-3. {type_start}{joined}"
     expect forecast_in(send("bob", "start")).contains("on Elder Hill")
@@ -677,8 +691,8 @@ test "a town's bots and game go with its last person" with scenarios {
     gather(["ann"])
     _ = receive("dan")
     expect send("ann", "add bot\nadd bot\nstart\nquit").contains("Storm 1 of 5")
-    expect send("dan", "join dan")
-      == "dan has joined. In town: dan. A game needs 2 more. {or_add_bot}"
+    expect masked(send("dan", "join dan"))
+      == "dan has joined. In town: dan. A game needs 2 more. {or_add_bot}" + key_line("dan")
   })
 }
 
@@ -691,7 +705,7 @@ test "people who join while another adds bots all get in, and the town stays at 
     }))
 
     _ = receive("ann")
-    roll_call = send("ann", "look")
+    roll_call = send("ann", "look").lines()[0]
     expect roll_call.count(",") == 4
     expect ["ann", "bot-1", "p1", "p2", "p3"].all(name => roll_call.contains(name))
   })
@@ -858,7 +872,8 @@ test "a player who stays away until the game ends joins as a newcomer" with scen
   with_server(() => {
     _ = drop_bob_after_storm()
     wait(9m)
-    expect send("bob", "join bob") == "bob has joined. In town: ann, cat, bob. {type_start}"
+    expect masked(send("bob", "join bob"))
+      == "bob has joined. In town: ann, cat, bob. {type_start}" + key_line("bob")
   })
 }
 
@@ -951,6 +966,27 @@ test "a player who comes back as the last order arrives sees no secret before th
     expect news.count(bob_is_back) == 1 and news.count("breaks ===") == 1
     wait(11s)
     expect forecast_in(receive("bob")).contains("on Birch Hill")
+  })
+}
+
+test "whoever joins between games is given a new key, which only they see" with scenarios {
+  with_server(() => {
+    gather(["ann"])
+    _ = receive("bob")
+    roll_call = "In town: ann, bob. A game needs 1 more. {or_add_bot}"
+    joined = "bob has joined. {roll_call}"
+    greeting = send("bob", "join Bob")
+    expect masked(greeting) == joined + "To come back if you drop, type: join bob main KEY\n"
+    expect "bob has joined. " + send("bob", "look") == greeting
+    expect receive("ann") == joined
+
+    key = key_in(greeting)
+    expect send("visitor", "join bob main {key}").ends_with("\nThat name is taken.\n")
+    _ = send("bob", "quit")
+    reconnect("bob")
+    again = send("bob", "join bob main {each(key, "what?")}")
+    expect masked(again) == masked(greeting) and key_in(again) != key
+    expect masked(send("visitor", "join Cat Delft")).ends_with(key_line("cat", "delft"))
   })
 }
 

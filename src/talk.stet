@@ -58,7 +58,7 @@ fn admit(edit connection: listener.Connection) -> Member? {
     }
 
     match typed {
-      :join(name, town) => return hall.join(name, town) catch refusal {
+      :join(name, town, _) => return hall.join(name, town) catch refusal {
         connection.send("{refusal.advice}\n")
         continue
       }
@@ -92,7 +92,7 @@ fn serve_member(edit connection: listener.Connection, member: Member) {
     }
 
     match typed {
-      :join(_, _) => member.tell("You have already joined.\n")
+      :join(_, _, _) => member.tell("You have already joined.\n")
       :act(action) => member.act(action)
       :help => member.tell(guide.help)
       :rules => member.tell(guide.rules)

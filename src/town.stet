@@ -8,6 +8,7 @@ import ./command { Action, Name }
 import ./drains { district_name, max_districts, min_districts }
 import ./game { Game, returns_look_alike, stand_ins_look_alike, storms_per_game }
 import ./keepers { Keeper }
+import ./keyring { Keyring }
 import ./screens
 import ./speech { is_speech }
 
@@ -38,6 +39,7 @@ type Player { name: Name, talk: Bucket, outbox: Outbox = Outbox {} }
 pub type Town {
   time_to_order: Duration,
   arrivals: Bucket,
+  keys: Keyring,
   spare_talk: List<Bucket> = [],  // The allowances of those who left, which newcomers take over.
   players: List<Player> = [],  // The people who are still connected.
   roll: List<Keeper> = [],  // Those people and the bots that were added, in the order they came.
@@ -72,6 +74,10 @@ pub type Town {
   }
 
   claim every pub method { @time_to_order == old @time_to_order }
+
+  // Keys change only when someone joins between games.
+  claim every pub method except [join] { @keys == old @keys }
+  claim every pub method { old @game is none or @keys == old @keys }
 
   // Once a storm is forecast, nothing but its breaking can replace it or move its deadline.
   claim every pub method {
@@ -206,10 +212,10 @@ pub table Refusal | advice: Str {
   too_busy        | "Too many have just come and gone. Try again, or another town: join NAME TOWN"
 }
 
-pub fn Town.new(time_to_order: Duration, now: MonotonicTime) -> Town {
+pub fn Town.new(name: Name, time_to_order: Duration, now: MonotonicTime) -> Town {
   claim result.last_break is none and result.game is none
 
-  Town { time_to_order, arrivals: Bucket.full(arrival_limit, now) }
+  Town { time_to_order, arrivals: Bucket.full(arrival_limit, now), keys: Keyring(name) }
 }
 
 pub fn Town.is_empty(self) -> Bool { @players.is_empty() }
@@ -245,8 +251,10 @@ pub fn Town.join(edit self, name: Name, now: MonotonicTime) fails Refusal {
   if @is_connected(name) { fail Refusal.name_taken }
   if @arrivals.try_take(arrival_limit, now) is not :allowed { fail Refusal.too_busy }
   if @is_full() { @dismiss_newest_bot(now) }
+  @keys.issue(name, present: @names())
   @admit(name, now)
   @announce_arrival(name, now)
+  @show_key(name)
 }
 
 // The only way into a game that has begun is in place of one's own stand-in.
@@ -329,7 +337,7 @@ pub fn Town.act(edit self, name: Name, action: Action, now: MonotonicTime) {
     :start => @start(name, now)
     :order(verb, target) => @give_order(name, verb, target, now)
     :say(message) => @say(name, message, now)
-    :look => @tell(name, @situation(name, now))
+    :look => @look(name, now)
     :add_bot(skill) => @add_bot(name, skill, now)
     :remove_bot => @remove_bot(name, now)
   }
@@ -493,7 +501,22 @@ fn Town.end_game(edit self, now: MonotonicTime) {
   @tell_everyone("{screens.winners(game.names(), game.totals)}{@roll_call(now)}\n")
 }
 
-// What `look` shows.
+fn Town.look(edit self, name: Name, now: MonotonicTime) {
+  @tell(name, @situation(name, now))
+  if @game is none { @show_key(name) }
+}
+
+// main.stet claims that nothing else reads a key out.
+fn Town.show_key(edit self, owner: Name) {
+  // It reads only this person's key, and nobody else is told anything.
+  claim before Keyring.reminder(_, whose) { whose == owner }
+  claim @players.size == (old @players).size
+  claim every at, was in old @players { was.name == owner or @players[at] == was }
+
+  @tell(owner, @keys.reminder(owner))
+}
+
+// The state of the town or its game, as this player may see it.
 fn Town.situation(self, name: Name, now: MonotonicTime) -> Text {
   game = @game else return "{@roll_call(now)}\n"
   view = game.view(name) else {

@@ -6,7 +6,7 @@ import ./drains { Seat, TownSize, district_name }
 import ./orders
 
 test "a player who falls too far behind is cut off, and the others aren't" {
-  var town = Town(90s, Clock.monotonic())
+  var town = Town("main", 90s, Clock.monotonic())
   town.join("ann", Clock.monotonic())
   town.join("bob", Clock.monotonic())
   for _ in 0..1000 {
@@ -33,7 +33,7 @@ fn heard_by_bob(take town: Town, order: orders.Order) -> Text {
 }
 
 test "a player is told the same whichever order another gives" {
-  var town = Town(90s, Clock.monotonic())
+  var town = Town("main", 90s, Clock.monotonic())
   for name in ["ann", "bob", "cat"] { town.join(name, Clock.monotonic()) }
   town.act("cat", :start, Clock.monotonic())
   for order in orders.all {
@@ -41,7 +41,7 @@ test "a player is told the same whichever order another gives" {
   }
 }
 
-// Draws the lowest number each time, except once.
+// Draws the lowest number each time, except once. Keys are always the same.
 shared type RiggedRandom { high_draw: Int, draws: Int = 0 }
 
 RiggedRandom is Random {
@@ -50,13 +50,19 @@ RiggedRandom is Random {
     if @draws == @high_draw { n - 1 } else { 0 }
   }
 
-  forward bytes
+  fn bytes(self, n: Int) -> List<u8> { List.filled(n, u8(0)) }
 }
 
 const names: List<Name> = ["ann", "bob", "cat", "dan", "eve"]
 
+fn Town.key_of(self, name: Name) -> Text { @keys.reminder(name).trim().last_bytes(8) }
+
+fn Town.key_line(self, name: Name) -> Text {
+  "To come back if you drop, type: join {name} main {@key_of(name)}\n"
+}
+
 fn started(size: Int, now: MonotonicTime) -> Town {
-  var town = Town(90s, now)
+  var town = Town("main", 90s, now)
   for name in names[..size] { town.join(name, now) }
   town.act("ann", :start, now)
   town
@@ -328,7 +334,7 @@ test "whatever the others keep doing, a player is sent only a few lines a second
 ) {
   gap = each(0s, 100ms, 1s)
   start = Clock.monotonic()
-  var town = Town(90s, start), now = start, lines = 0, messages = 0
+  var town = Town("main", 90s, start), now = start, lines = 0, messages = 0
   town.join("ann", now)
   for _ in 0..60 {
     for nuisance in routine { do_nuisance(edit town, nuisance, now) }
@@ -343,6 +349,30 @@ test "whatever the others keep doing, a player is sent only a few lines a second
     now += gap
     town.keep_time(now)
   }
+}
+
+test "whatever anyone does, a person keeps their key, and nobody else is shown it" (
+  routine: [Nuisance; 8],
+) {
+  var now = Clock.monotonic()
+  var town = Town("main", 1s, now), owners = Map<Text, Name>()
+  town.join("ann", now)
+  anns_key = town.key_of("ann")
+  for _ in 0..20 {
+    for nuisance in routine {
+      do_nuisance(edit town, nuisance, now)
+      people = town.players.map(player => copy player.name)
+      for name in people { owners[town.key_of(name)] = name }
+      for at, news in read_news(edit town) {
+        expect owners.all((key, owner) => owner == people[at] or not news.contains(key))
+      }
+    }
+
+    now += 10s
+    town.keep_time(now)
+  }
+
+  expect town.key_of("ann") == anns_key
 }
 
 // Runs of one character make words and gaps that are as long as a row, which random text seldom
@@ -367,7 +397,7 @@ test "whatever a player types, others see it only on rows that begin with that p
 ) {
   now = Clock.monotonic()
   speaker = each<Name>("a", "longestname1")
-  var town = Town(90s, now)
+  var town = Town("main", 90s, now)
   for name in [speaker, "bob", "cat"] { town.join(name, now) }
   if each(false, true) { town.act("cat", :start, now) }
   _ = town.take_outbox("bob")
@@ -430,8 +460,8 @@ test "coming, going and talking don't change the pause after a game" {
 
   town.join("dan", broke + 3.5s)
   present = "In town: ann, bob, dan."
-  expect read_news(edit town)
-    == List.filled(3, "dan has joined. {present} In 7 seconds, type `start` to play.\n")
+  joined = "dan has joined. {present} In 7 seconds, type `start` to play.\n"
+  expect read_news(edit town) == [joined, joined, joined + town.key_line("dan")]
 
   town.act("dan", :say("hi"), broke + 9s)
   expect read_news(edit town) == List.filled(3, "<dan> hi\n")
@@ -446,7 +476,8 @@ test "coming, going and talking don't change the pause after a game" {
   )
 
   town.act("ann", :look, broke + elapsed)
-  expect read_news(edit town) == ["{present} {advice} `start` to play.\n", "", ""]
+  expect read_news(edit town)
+    == ["{present} {advice} `start` to play.\n{town.key_line("ann")}", "", ""]
   town.act("dan", :start, broke + elapsed)
   expect read_news(edit town)[0].contains("Storm 1 of 5") == (elapsed >= 10s)
 }
@@ -523,7 +554,7 @@ fn Lobby.roll_call(self) -> Text {
 
 test "the roll agrees with a plain model, and gives out the districts" (visits: List<Visit>) {
   var now = Clock.monotonic()
-  var town = Town(90s, now), lobby = Lobby {}
+  var town = Town("main", 90s, now), lobby = Lobby {}
   town.join("host", now)
 
   // Generated visits alone would seldom use up the arrivals.
@@ -543,11 +574,17 @@ test "the roll agrees with a plain model, and gives out the districts" (visits: 
     news = read_news(edit town)
     expect news[0] == lobby.follow(visit)
 
-    // The others hear all but the refusals, and a newcomer doesn't hear whom they displaced.
-    heard = news[0].lines().filter(line => line.contains("In town"))
+    // The others hear all but the refusals. A newcomer doesn't hear whom they displaced, and is
+    // given a key.
+    heard = news[0].lines().filter(line => line.contains("In town")).map(line => "{line}\n")
     for at in 1..news.size {
-      is_new = visit is :join(who) and names[who] == town.players[at].name
-      expect news[at].lines() == if is_new { heard.last_items(1) } else { heard[..] }
+      name = town.players[at].name
+      expect news[at]
+        == if visit is :join(who) and names[who] == name and not heard.is_empty() {
+          heard[heard.size - 1] + town.key_line(name)
+        } else {
+          heard.join("")
+        }
     }
   }
 
@@ -557,7 +594,7 @@ test "the roll agrees with a plain model, and gives out the districts" (visits: 
 
 test "bots neither use nor renew an allowance for talk" {
   now = Clock.monotonic()
-  var town = Town(90s, now)
+  var town = Town("main", 90s, now)
   for name in names[..2] { town.join(name, now) }
   for _ in 0..3 { town.act("bob", :say("hey"), now) }
   town.leave("bob", now)
@@ -572,7 +609,7 @@ test "bots neither use nor renew an allowance for talk" {
 
 test "a player is told the same whatever rain a bot has and whichever order it gives" {
   now = Clock.monotonic()
-  var lobby = Town(90s, now)
+  var lobby = Town("main", 90s, now)
   lobby.join("ann", now)
   for _ in 0..2 { lobby.act("ann", :add_bot(:easy), now) }
 

@@ -1,0 +1,22 @@
+// The keys with which a town's people come back to a game. A key leaves this module only in its
+// owner's `reminder`.
+import clock { random_id }
+import ./command { Name }
+
+const key_size = 8
+const radix = 36  // Small letters and digits.
+
+pub type Keyring { town: Name, keys: Map<Name, Text> = Map() }
+
+pub fn Keyring.new(town: Name) -> Keyring { Keyring { town } }
+
+// Gives a newcomer a new key. Of the earlier ones, only those of the people who are present last.
+pub fn Keyring.issue(edit self, newcomer: Name, present: [Text]) {
+  @keys.retain((owner, _) => present.has(owner))
+  @keys[newcomer] = random_id(radix.pow(key_size)).to_radix(radix, width: key_size)
+}
+
+pub fn Keyring.reminder(self, owner: Name) -> Text {
+  key = @keys.get(owner) else panic("each person in a town has a key")
+  "To come back if you drop, type: join {owner} {@town} {key}\n"
+}
