@@ -40,10 +40,11 @@ fn keep_time_in(town_name: Name) {
 // A connection's place in a town. However the connection ends, dropping this gives the place up.
 pub unique type Member { pub readonly name: Name, town: Name } cleanup leave(name, town)
 
-pub fn join(name: Name, town_name: Name) -> Member fails Refusal {
+pub fn join(name: Name, town_name: Name, key: Text?) -> Member fails Refusal {
   shared_state.change(Shared, (hall, tx) => {
     now = Clock.monotonic()
-    hall.towns.get_or_insert(town_name, Town(town_name, hall.time_to_order, now)).join(name, now)
+    edit town = hall.towns.get_or_insert(town_name, Town(town_name, hall.time_to_order, now))
+    town.join(name, now, key)
     tx.wake_all(news_of(town_name))
   })
 

@@ -16,6 +16,10 @@ pub fn Keyring.issue(edit self, newcomer: Name, present: [Text]) {
   @keys[newcomer] = random_id(radix.pow(key_size)).to_radix(radix, width: key_size)
 }
 
+pub spec fn Keyring.is_key_of(self, owner: Name, typed: Text?) -> Bool {
+  typed is some(word) and @keys.get(owner) is some(key) and word == key
+}
+
 pub fn Keyring.reminder(self, owner: Name) -> Text {
   key = @keys.get(owner) else panic("each person in a town has a key")
   "To come back if you drop, type: join {owner} {@town} {key}\n"

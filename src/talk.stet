@@ -58,7 +58,7 @@ fn admit(edit connection: listener.Connection) -> Member? {
     }
 
     match typed {
-      :join(name, town, _) => return hall.join(name, town) catch refusal {
+      :join(name, town, key) => return hall.join(name, town, key) catch refusal {
         connection.send("{refusal.advice}\n")
         continue
       }

@@ -97,6 +97,20 @@ pub type Town {
   // Nobody can take a district from a person who is still connected, or from a bot that was added.
   claim every pub method { @ousts_nobody(old self) }
 
+  // Only `join`, which asks for a key, lets anyone in or takes a district from a stand-in.
+  claim every pub method except [join] { @lets_nobody_in(old self) }
+
+spec fn Town.lets_nobody_in(self, before: Town) -> Bool {
+  (every player in @players {
+    any was in before.players { was.name == player.name }
+  })
+    and if before.game is some(was) and @game is some(game) {
+      every seat, keeper in was.players {
+        keeper is not :stand_in(_) or game.players.get(seat) == keeper
+      }
+    }
+}
+
 spec fn Town.ousts_nobody(self, before: Town) -> Bool {
   if before.game is some(was) and @game is some(game) {
     game.players == was.players or every seat, keeper in was.players {
@@ -220,7 +234,10 @@ pub fn Town.new(name: Name, time_to_order: Duration, now: MonotonicTime) -> Town
 
 pub fn Town.is_empty(self) -> Bool { @players.is_empty() }
 
-pub fn Town.join(edit self, name: Name, now: MonotonicTime) fails Refusal {
+pub fn Town.join(edit self, name: Name, now: MonotonicTime, key: Text? = none) fails Refusal {
+  // Nobody gets into a game without the key that goes with their name.
+  claim if succeeds and old @game is not none { (old @keys).is_key_of(name, key) }
+
   // Nobody is told that a town is full if it has a bot, or a game in which one may be standing in.
   claim if fails :town_full {
     @game is none and @roll.size == 5 and every keeper in @roll { keeper is not :bot(_, _) }
