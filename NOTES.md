@@ -20,6 +20,8 @@
 13. A bot never holds up a storm, and nobody who tries to join is told that a town with a bot is full.
 14. Nobody can take a district from a person who is still connected, or from a bot that was added.
 15. Coming back changes nobody's points or flooding.
+16. Only someone with my key can take my district, or see its forecast or order before the storm breaks.
+17. The server shows my key to nobody else.
 
 ## Other rules
 - The districts form a ring, and each has a hill street and a quay street. A hill drains to the quays of the next two districts, and each quay has an outfall to the river.
@@ -38,14 +40,18 @@
 - When a person leaves a game, a sharp bot stands in until it ends or they come back. The others get `bob has left, and a bot takes over Birch.` and the roll call. Someone who is connected but quiet gets no stand-in.
 - The leaver's order for the coming storm stands. If there's none, the stand-in gives one before the leaving can break the storm.
 - A stand-in's district keeps its points and flooding, and that game's briefings, reports, standings and winners call its player `bob*` while it stands in. A stand-in isn't in the roll call, and uses no arrival.
-- While `bob*` stands in, `join bob` takes that district back, with its points and flooding, under the name `bob`. Everyone gets `bob is back.` and the roll call, and Bob then gets what `look` shows. It makes no difference whether he dropped or quit, or how often.
+- Whoever joins between games gets a new key, in the line `To come back if you drop, type: join bob main KEY` after the "has joined" line. A key that they typed is ignored. `look` between games shows that line again, after the roll call.
+- A key is eight random small letters or digits, and capitals make no difference. It lasts through any returns and later games, until its owner joins anew.
+- While `bob*` stands in, `join bob TOWN KEY` takes that district back, with its points and flooding, under the name `bob`. Everyone gets `bob is back.` and the roll call, and Bob then gets what `look` shows. It makes no difference whether he dropped or quit, or how often.
+- With no key or a wrong one, that `join` gets `To come back, give your key: join NAME TOWN KEY`, even if there's no arrival left. Any word counts as a key, and tries aren't limited.
+- In a game where Bob still counts as connected, his key gets `Your old connection is still open. Try again soon.`, and anything else gets the usual refusal. Neither that nor a wrong key changes anything, uses an arrival or reaches anyone else.
 - Someone who comes back goes at the end of the roll, displaces no bot, uses an arrival, and is a newcomer for talk. With no arrival left, they get the usual refusal and nothing changes.
 - Someone who comes back between a storm's forecast and its breaking sees the drains, but not that forecast or the order that the district already has. That order stands unless they give another, which they can see and which isn't announced.
 - After a game, the people and the bots that they added stay in their town, and can start another 10 seconds after its last storm broke. Joining, leaving, talking and orders neither lengthen nor shorten that pause, and nothing is announced when it ends.
 - In that pause, the roll call says ``In N seconds, type `start` to play.`` in place of ``Type `start` to play.``, with N rounded up. `start` gives just its sender the roll call, and isn't remembered.
 - A town goes when its last person does, with its bots and any game, even in a pause. A new town's first game needs no wait.
 - A person's or a town's name is 1 to 12 ASCII letters or digits, and capitals make no difference.
-- A town is open to anyone who knows its name. It has no host or password, so any of them can take a place, come back under a leaver's name, add or remove its bots, use up its arrivals or start its game.
+- Between games, a town is open to anyone who knows its name. It has no host or password, so any of them can take a place or a free name, add or remove its bots, use up its arrivals or start its game.
 - A town admits ten arrivals at once, whether people or bots, and then one every 2 seconds. A refused `join` or `add bot` doesn't count.
 - Between games, the pause included, `add bot` puts a sharp bot at the end of the roll, `add bot easy` an easy one, and `remove bot` removes the newest. It's named `bot-N` or `easybot-N`, where N is its place among the town's bots. Everyone gets the usual "has joined" or "has left" line.
 - Those are refused with the first that applies of `Wait until this game ends.`, then `The town is full.` or `There's no bot to remove.`, and then, for adding, `Too many have just come and gone. Try again soon.` A refusal goes only to its sender, and changes nothing.

@@ -24,8 +24,9 @@ pub const help = """
   rules, help, quit
   One letter will do for an order's target, as in `clear b`.
   Bots count toward the three and the five, and know only what a person would.
-  If you leave a game or drop out, a bot takes over your district. To come back
-  and take it again, `join` with the same name and town before the game ends.
+  If you leave a game or drop out, a bot takes over your district. To take it
+  back before the game ends, type `join NAME TOWN KEY`. You're given your key
+  when you join, and `look` shows it again between games. Keep it to yourself.
   If a storm is already forecast, you won't see its rain or your earlier order.
 
   """

@@ -1,6 +1,7 @@
 // The keys with which a town's people come back to a game. A key leaves this module only in its
 // owner's `reminder`.
 import clock { random_id }
+import sha256
 import ./command { Name }
 
 const key_size = 8
@@ -14,6 +15,11 @@ pub fn Keyring.new(town: Name) -> Keyring { Keyring { town } }
 pub fn Keyring.issue(edit self, newcomer: Name, present: [Text]) {
   @keys.retain((owner, _) => present.has(owner))
   @keys[newcomer] = random_id(radix.pow(key_size)).to_radix(radix, width: key_size)
+}
+
+// How long this takes doesn't show how much of a guess was right.
+pub fn Keyring.accepts(self, owner: Name, typed: Text?) -> Bool {
+  typed is some(word) and @keys.get(owner) is some(key) and sha256.constant_time_eq(word, key)
 }
 
 pub spec fn Keyring.is_key_of(self, owner: Name, typed: Text?) -> Bool {

@@ -727,6 +727,8 @@ test "two who leave as the third gives an order both get stand-ins, and one stor
 
 const mid_game = "That town is in the middle of a game. Try another: join NAME TOWN\n"
 const too_busy = "Too many have just come and gone. Try again, or another town: join NAME TOWN\n"
+const give_key = "To come back, give your key: join NAME TOWN KEY\n"
+const still_open = "Your old connection is still open. Try again soon.\n"
 const bob_is_back = "bob is back. In town: ann, cat, bob.\n"
 const bob_has_left = "bob has left, and a bot takes over Birch. In town: ann, cat.\n"
 
@@ -736,14 +738,28 @@ fn reconnect(player: Str) {
   _ = receive(player)
 }
 
-// Returns the first storm's report, in the pause after it. Bob is a visitor again.
-fn drop_bob_after_storm() -> Text {
-  _ = start_game(["ann", "bob", "cat"])
+// The `join` that a player is told to come back with. This works only between games.
+fn way_back(player: Str, town: Str = "main") -> Text {
+  "join {player} {town} {key_in(send(player, "look"))}"
+}
+
+// Ann, Bob and Cat start a game. Returns Bob's way back, and his briefing.
+fn start_with_bob() -> (Text, Text) {
+  gather(["ann", "bob", "cat"])
+  rejoin = way_back("bob")
+  _ = send("ann", "start")
+  _ = receive("cat")
+  (rejoin, receive("bob"))
+}
+
+// Returns Bob's way back and the first storm's report, in the pause after it. He's a visitor again.
+fn drop_bob_after_storm() -> (Text, Text) {
+  (rejoin, _) = start_with_bob()
   for player in ["ann", "bob"] { _ = send(player, "weigh hill") }
   report = send("cat", "weigh hill")
   reconnect("bob")
   for player in ["ann", "cat"] { expect receive(player).ends_with(bob_has_left) }
-  report
+  (rejoin, report)
 }
 
 // Birch's flooding in a storm, and its points so far.
@@ -759,8 +775,9 @@ fn has_birch_standing(text: Str, player: Str, points: Int, flooded: Int) -> Bool
 
 test "a player who comes back in a pause is shown the standings" with scenarios {
   with_server(() => {
-    (flooded, points) = birch_score(drop_bob_after_storm())
-    news = send("bob", "join BOB")
+    (rejoin, report) = drop_bob_after_storm()
+    (flooded, points) = birch_score(report)
+    news = send("bob", rejoin.upper_ascii())
     expect news == bob_is_back + send("bob", "look")
     expect has_birch_standing(news, "bob", points, flooded)
     expect news.ends_with("The next forecast comes in 10 seconds.\n")
@@ -770,8 +787,8 @@ test "a player who comes back in a pause is shown the standings" with scenarios 
 
 test "a player who has come back plays the next storm like anyone else" with scenarios {
   with_server(() => {
-    _ = drop_bob_after_storm()
-    _ = send("bob", "join bob")
+    (rejoin, _) = drop_bob_after_storm()
+    _ = send("bob", rejoin)
     wait(11s)
     expect forecast_in(receive("bob")).contains("on Birch Hill")
     expect receive("ann").contains("main to Birch Quay (bob)")
@@ -786,21 +803,22 @@ test "a player who has come back plays the next storm like anyone else" with sce
 
 test "only a name that has a stand-in gets into a game" with scenarios {
   with_server(() => {
-    _ = drop_bob_after_storm()
+    (rejoin, _) = drop_bob_after_storm()
     _ = receive("visitor")
     for name in ["dan", "ann"] { expect send("visitor", "join {name}") == mid_game }
     expect send("visitor", "join bob*") == "A name is 1 to 12 letters or digits.\n"
     expect receive("ann") == "" and receive("cat") == ""
 
-    expect send("bob", "join bob").starts_with(bob_is_back)
+    expect send("bob", rejoin).starts_with(bob_is_back)
     expect send("visitor", "join bob") == mid_game
   })
 }
 
 test "a district keeps what each stand-in got, and the next game goes by the roll" with scenarios {
   with_server(() => {
-    var flooded = birch_score(drop_bob_after_storm()).0
-    _ = send("bob", "join bob\nquit")
+    (rejoin, first_report) = drop_bob_after_storm()
+    var flooded = birch_score(first_report).0
+    _ = send("bob", "{rejoin}\nquit")
     for player in ["ann", "cat"] { expect receive(player) == bob_is_back + bob_has_left }
     for _ in 2..=4 {
       wait(11s)
@@ -811,7 +829,7 @@ test "a district keeps what each stand-in got, and the next game goes by the rol
     }
 
     reconnect("bob")
-    _ = send("bob", "join bob")
+    _ = send("bob", rejoin)
     wait(11s)
     for player in ["ann", "cat"] { _ = send(player, "weigh hill") }
     ending = send("bob", "weigh hill")
@@ -827,11 +845,11 @@ test "a district keeps what each stand-in got, and the next game goes by the rol
 
 test "coming back uses one of the town's arrivals" with scenarios {
   with_server(() => {
-    _ = drop_bob_after_storm()
+    (rejoin, _) = drop_bob_after_storm()
     dropped = checkpoint().at
     var returns = 0
     for _ in 0..12 {
-      reply = send("bob", "join bob\nquit")
+      reply = send("bob", "{rejoin}\nquit")
       if reply.contains(bob_is_back) { returns += 1 } else { expect reply.contains(too_busy) }
       close("bob")
     }
@@ -843,13 +861,14 @@ test "coming back uses one of the town's arrivals" with scenarios {
     }
 
     wait(2s - Duration.from_ms(checkpoint().at - last_try))
-    expect send("bob", "join bob").contains(bob_is_back)
+    expect send("bob", rejoin).contains(bob_is_back)
   })
 }
 
 test "a player who comes back displaces no bot, and has the same district" with scenarios {
   with_server(() => {
     gather(["ann", "bob"])
+    rejoin = way_back("bob")
     _ = send("ann", "add bot\n".repeat(3) + "start\nweigh hill")
     _ = send("bob", "weigh hill")
     _ = receive("ann")
@@ -859,7 +878,7 @@ test "a player who comes back displaces no bot, and has the same district" with 
 
     reconnect("bob")
     back = "bob is back. In town: ann, bot-1, bot-2, bot-3, bob.\n"
-    expect send("bob", "join bob").starts_with(back) and receive("ann") == back
+    expect send("bob", rejoin).starts_with(back) and receive("ann") == back
     wait(11s)
     _ = send("ann", "weigh hill")
     report = send("bob", "weigh hill")
@@ -880,16 +899,17 @@ test "a player who stays away until the game ends joins as a newcomer" with scen
 test "a player comes back only to the town that they name, while it has a person" with scenarios {
   with_server(() => {
     gather(["ann", "bob"], "delft")
+    rejoin = way_back("bob", "delft")
     _ = send("ann", "add bot\nstart\nweigh hill")
     _ = send("bob", "weigh hill")
     reconnect("bob")
-    expect send("bob", "join bob").starts_with("bob has joined. In town: bob.")
+    expect send("bob", rejoin.replace("delft", "main")).starts_with("bob has joined. In town: bob.")
     reconnect("bob")
-    expect send("bob", "join bob delft").starts_with("bob is back. In town: ann, bot-1, bob.")
+    expect send("bob", rejoin).starts_with("bob is back. In town: ann, bot-1, bob.")
 
     close("ann")
     reconnect("bob")
-    expect send("bob", "join bob delft").starts_with("bob has joined. In town: bob.")
+    expect send("bob", rejoin).starts_with("bob has joined. In town: bob.")
   })
 }
 
@@ -899,14 +919,14 @@ fn shows_no_secret(briefing: Str) -> Bool {
     and not briefing.contains("\n>")
 }
 
-test "a rival who takes a leaver's name in mid-storm learns no forecast or order" with scenarios {
+test "a player who comes back in mid-storm learns no forecast or order" with scenarios {
   with_server(() => {
-    _ = start_game(["ann", "bob", "cat"])
+    (rejoin, _) = start_with_bob()
     has_ordered = each(false, true)
     if has_ordered { _ = send("bob", "weigh quay") }
     close("bob")
     _ = receive("spy")
-    news = send("spy", "join bob")
+    news = send("spy", rejoin)
     expect news.starts_with(bob_is_back) and shows_no_secret(news)
     expect news.lines().all(line => line.size <= 80)
     expect shows_no_secret(send("spy", "look"))
@@ -924,10 +944,10 @@ test "a rival who takes a leaver's name in mid-storm learns no forecast or order
 
 test "a player who comes back in mid-storm can give an order, which only they see" with scenarios {
   with_server(() => {
-    _ = start_game(["ann", "bob", "cat"])
+    (rejoin, _) = start_with_bob()
     _ = send("bob", "weigh quay")
     reconnect("bob")
-    _ = send("bob", "join bob")
+    _ = send("bob", rejoin)
     _ = receive("ann")
     expect send("bob", "clear outfall") == "Your secret order: clear outfall.\n"
     expect receive("ann") == ""
@@ -935,7 +955,7 @@ test "a player who comes back in mid-storm can give an order, which only they se
     expect seen.contains("\n> clear outfall") and not seen.contains("units on")
 
     close("bob")
-    expect shows_no_secret(send("spy", "join bob"))
+    expect shows_no_secret(send("spy", rejoin))
     wait(90s)
     expect row_of("Birch", receive("ann")) == ("bob", "clear outfall")
   })
@@ -943,10 +963,10 @@ test "a player who comes back in mid-storm can give an order, which only they se
 
 test "of four who come back under one name at once, one gets in" with scenarios {
   with_server(() => {
-    _ = drop_bob_after_storm()
-    replies = simulate(only: [], () => tasks.map_index(4, i => send("p{i}", "join bob")))
+    (rejoin, _) = drop_bob_after_storm()
+    replies = simulate(only: [], () => tasks.map_index(4, i => send("p{i}", rejoin)))
     expect replies.count(reply => reply.contains(bob_is_back)) == 1
-    expect replies.count(reply => reply.ends_with(mid_game)) == 3
+    expect replies.count(reply => reply.ends_with(still_open)) == 3
     expect receive("ann") == bob_is_back
   })
 }
@@ -954,11 +974,11 @@ test "of four who come back under one name at once, one gets in" with scenarios 
 test "a player who comes back as the last order arrives sees no secret before the storm"
     with scenarios {
   with_server(() => {
-    _ = start_game(["ann", "bob", "cat"])
+    (rejoin, _) = start_with_bob()
     _ = send("ann", "weigh hill")
     reconnect("bob")
     replies = simulate(only: [], () => tasks.map_index(2, i => {
-      if i == 0 { send("bob", "join bob") } else { send("cat", "weigh hill") }
+      if i == 0 { send("bob", rejoin) } else { send("cat", "weigh hill") }
     }))
 
     expect replies[0].starts_with(bob_is_back) and not replies[0].contains("units on")
@@ -990,8 +1010,6 @@ test "whoever joins between games is given a new key, which only they see" with 
   })
 }
 
-const give_key = "To come back, give your key: join NAME TOWN KEY\n"
-
 test "a rival can't play a leaver's district" with scenarios {
   with_server(() => {
     _ = start_game(["ann", "bob", "cat"])
@@ -1002,5 +1020,84 @@ test "a rival can't play a leaver's district" with scenarios {
     _ = send("ann", "weigh hill")
     expect row_of("Birch", send("cat", "weigh hill")) == ("bob*", "clear outfall")
     expect reply.starts_with(give_key)
+  })
+}
+
+test "wrong keys reach nobody and use no arrival, and the right one works in capitals"
+    with scenarios {
+  with_server(() => {
+    gather(["ann", "bob", "cat"])
+    (anns_key, rejoin) = (key_in(send("ann", "look")), way_back("bob"))
+    _ = send("ann", "start")
+    _ = send("bob", "clear outfall")
+    reconnect("bob")
+    for player in ["ann", "cat", "visitor"] { _ = receive(player) }
+    tries = "join bob\njoin bob main\njoin bob main {anns_key}\n".repeat(10)
+    expect send("visitor", tries) == give_key.repeat(30)
+    expect receive("ann") == "" and receive("cat") == ""
+
+    expect send("bob", rejoin.upper_ascii()).starts_with(bob_is_back)
+    expect receive("ann") == bob_is_back and receive("cat") == bob_is_back
+    _ = send("ann", "weigh hill")
+    expect row_of("Birch", send("cat", "weigh hill")) == ("bob", "clear outfall")
+  })
+}
+
+test "only the right key is told that the old connection is still open" with scenarios {
+  with_server(() => {
+    gather(["ann", "bob", "cat"])
+    (anns_key, key) = (key_in(send("ann", "look")), key_in(send("bob", "look")))
+    _ = send("ann", "start")
+    for player in ["bob", "cat", "visitor"] { _ = receive(player) }
+    expect send("visitor", "join bob main {key}") == still_open
+    for line in ["join bob", "join bob main {anns_key}", "join dan main {key}"] {
+      expect send("visitor", line) == mid_game
+    }
+
+    expect ["ann", "bob", "cat"].all(player => receive(player) == "")
+    expect send("bob", "weigh quay").starts_with("Your secret order: weigh quay.\n")
+  })
+}
+
+test "a key lasts through returns and later games, and isn't sent again" with scenarios {
+  with_server(() => {
+    var others = send("ann", "join ann")
+    key = key_in(send("bob", "join bob"))
+    others += send("cat", "join cat")
+    for _ in 0..2 {
+      others += send("ann", "start")
+      reconnect("bob")
+      news = send("bob", "join bob main {key}")
+      expect news.starts_with(bob_is_back) and not news.contains(key_advice)
+      wait(9m)
+      others += receive("ann") + receive("cat")
+      expect not receive("bob").contains(key_advice) and key_in(send("bob", "look")) == key
+    }
+
+    expect others.count("The game goes to") == 4 and not others.contains(key)
+  })
+}
+
+test "a key from before a player joined anew no longer works" with scenarios {
+  with_server(() => {
+    (stale, _) = drop_bob_after_storm()
+    wait(9m)
+    key = key_in(send("bob", stale))
+    _ = send("bob", "start")
+    reconnect("bob")
+    expect send("bob", stale) == give_key
+    expect send("bob", "join bob main {key}").starts_with(bob_is_back)
+  })
+}
+
+test "rivals who try a leaver's name as he comes back don't keep him out" with scenarios {
+  with_server(() => {
+    (rejoin, _) = drop_bob_after_storm()
+    replies = simulate(only: [], () => tasks.map_index(4, i => {
+      send("p{i}", if i == 0 { rejoin } else { "join bob main guess{i}\n".repeat(10) })
+    }))
+
+    expect replies[0].contains(bob_is_back) and receive("ann") == bob_is_back
+    expect replies[1..].all(reply => reply.count(give_key) + reply.count(mid_game) == 10)
   })
 }

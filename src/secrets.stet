@@ -12,6 +12,7 @@ spec fn Town.looks_alike(self, other: Town, viewer: Name) -> Bool {
     and @deadline == other.deadline
     and @roll == other.roll
     and @arrivals == other.arrivals
+    and @keys == other.keys
     and @spare_talk == other.spare_talk
     and players_look_alike(@players, other.players, viewer)
 }
@@ -145,6 +146,7 @@ pub fn joining_keeps_secrets(
   edit b: Town,
   viewer: Name,
   visitor: Name,
+  key: Text?,
   now: MonotonicTime,
 ) -> ProofOnly<Bool> fails nothing {
   proved require a.looks_alike(b, viewer)
@@ -156,8 +158,8 @@ pub fn joining_keeps_secrets(
   spec before = (a.running_game(), b.running_game())
   prove a.is_connected(visitor) == b.is_connected(visitor)
 
-  refusal = try_to_join(edit a, visitor, now)
-  is_same_reply = refusal == try_to_join(edit b, visitor, now)
+  refusal = try_to_join(edit a, visitor, key, now)
+  is_same_reply = refusal == try_to_join(edit b, visitor, key, now)
 
   prove is_same_reply
   prove a.running_game().looks_alike(b.running_game(), viewer) by {
@@ -175,8 +177,8 @@ pub fn joining_keeps_secrets(
   proof_only(a.looks_alike(b, viewer) and is_same_reply)
 }
 
-fn try_to_join(edit town: Town, name: Name, now: MonotonicTime) -> Refusal? {
-  town.join(name, now) catch refusal { return refusal }
+fn try_to_join(edit town: Town, name: Name, key: Text?, now: MonotonicTime) -> Refusal? {
+  town.join(name, now, key) catch refusal { return refusal }
   none
 }
 

@@ -223,6 +223,8 @@ pub table Refusal | advice: Str {
   name_taken      | "That name is taken."
   town_full       | "That town is full. Try another: join NAME TOWN"
   game_under_way  | "That town is in the middle of a game. Try another: join NAME TOWN"
+  key_needed      | "To come back, give your key: join NAME TOWN KEY"
+  still_connected | "Your old connection is still open. Try again soon."
   too_busy        | "Too many have just come and gone. Try again, or another town: join NAME TOWN"
 }
 
@@ -248,6 +250,9 @@ pub fn Town.join(edit self, name: Name, now: MonotonicTime, key: Text? = none) f
     @roll == old @roll and @players == old @players and @game == old @game
   }
 
+  // A refusal over a key, or over an old connection, doesn't even use an arrival.
+  claim if fails :key_needed or fails :still_connected { identical(self, old self) }
+
   // Nobody gets in under the name of someone who's still connected.
   claim if succeeds {
     every player in old @players { player.name != name }
@@ -258,12 +263,15 @@ pub fn Town.join(edit self, name: Name, now: MonotonicTime, key: Text? = none) f
     @game is some(game) and game.hands_back(was, name) and @roll == old @roll + [:person(name)]
   }
 
-  // Only a lack of arrivals keeps out someone who has left and has a stand-in.
+  // Only a lack of arrivals keeps out someone who has left, has a stand-in and gives their key.
   claim if old @game is some(was) and was.players.has(:stand_in(name)) {
-    succeeds or fails :too_busy or any player in old @players { player.name == name }
+    succeeds
+      or fails :too_busy
+      or not (old @keys).is_key_of(name, key)
+      or any player in old @players { player.name == name }
   }
 
-  if @game is not none { return @come_back(name, now) }
+  if @game is not none { return @come_back(name, key, now) }
   if @is_full() and @newest_bot() is none { fail Refusal.town_full }
   if @is_connected(name) { fail Refusal.name_taken }
   if @arrivals.try_take(arrival_limit, now) is not :allowed { fail Refusal.too_busy }
@@ -274,14 +282,17 @@ pub fn Town.join(edit self, name: Name, now: MonotonicTime, key: Text? = none) f
   @show_key(name)
 }
 
-// The only way into a game that has begun is in place of one's own stand-in.
-fn Town.come_back(edit self, name: Name, now: MonotonicTime) fails Refusal {
+// The only way into a game that has begun is in place of one's own stand-in, with one's key.
+fn Town.come_back(edit self, name: Name, key: Text?, now: MonotonicTime) fails Refusal {
   require not @is_empty()  // A town goes when its last person does.
 
+  has_key = @keys.accepts(name, key)
+  if @is_connected(name) and has_key { fail Refusal.still_connected }
   if @is_connected(name) or not @running_game().has_stand_in_for(name) {
     fail Refusal.game_under_way
   }
 
+  if not has_key { fail Refusal.key_needed }
   if @arrivals.try_take(arrival_limit, now) is not :allowed { fail Refusal.too_busy }
   @running_game().hand_back(name)
   @admit(name, now)

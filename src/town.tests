@@ -124,6 +124,7 @@ table Pause  | seconds: Int {
 // `returned` has the districts that were taken back during this storm, and `unseen` those of them
 // that have given no order since.
 data Model {
+  keys: List<Text>,
   is_here: List<Bool>,
   given: List<Text?>,
   returned: Set<Int> = Set(),
@@ -149,7 +150,13 @@ fn Model.move_on(edit self) -> Turn {
   }
 
   if @seconds_left > 0 { return :nothing }
-  self = Model { is_here: @is_here, given: List.filled(@given.size, none), storm: @storm + 1 }
+  self = Model {
+    keys: @keys,
+    is_here: @is_here,
+    given: List.filled(@given.size, none),
+    storm: @storm + 1,
+  }
+
   :forecast
 }
 
@@ -182,17 +189,36 @@ fn expect_unchanged(town: Town, before: Town, now: MonotonicTime) {
     == before.arrivals.remaining(arrival_limit, now)
 }
 
-// The name may be a leaver's, a connected player's or a stranger's.
+// Everything that's nearly this key, and the others' keys.
+fn wrong_keys(key: Str, keys: [Text]) -> List<Text> {
+  slips = List.filled_by(key.size, at => {
+    "{key[..at]}{if key[at] == '0' { "1" } else { "0" }}{key[at + 1..]}"
+  })
+
+  slips + ["", key[1..], key[..7], "0{key}", "{key}0"] + keys.filter(other => other != key)
+}
+
+// The name may be a leaver's, a connected player's or a stranger's. It's tried with no key and
+// with wrong ones, and then with the one that it was given.
 fn join(edit town: Town, edit model: Model, seat: Seat, now: MonotonicTime) {
   before = copy town
-  if model.is_here.get(seat) != false {
-    expect town.join(names[seat], now) fails :game_under_way
+  key = model.keys.get(seat) else model.keys[0]
+  has_stand_in = model.is_here.get(seat) == false
+  for wrong in [none] + wrong_keys(key, model.keys).map(word => some(word)) {
+    expect try_to_join(edit town, names[seat], wrong, now)
+      == if has_stand_in { Refusal.key_needed } else { :game_under_way }
+  }
+
+  expect_unchanged(town, before, now)
+  if not has_stand_in {
+    expect try_to_join(edit town, names[seat], key, now)
+      == if seat < model.keys.size { Refusal.still_connected } else { :game_under_way }
     expect_unchanged(town, before, now)
   } else if town.arrivals.remaining(arrival_limit, now) == 0 {
-    expect town.join(names[seat], now) fails :too_busy
+    expect town.join(names[seat], now, key) fails :too_busy
     expect_unchanged(town, before, now)
   } else {
-    town.join(names[seat], now)
+    town.join(names[seat], now, key)
     expect town.running_game().totals == before.running_game().totals
     expect town.roll == before.roll + [Keeper.person(names[seat])]
     expect read_news(edit town).all(news => news.starts_with("{names[seat]} is back. In town: "))
@@ -250,7 +276,8 @@ test "a game agrees with a plain model, whoever orders, leaves, comes back or wa
 ) {
   var now = Clock.monotonic()
   var town = started(size, now)
-  var model = Model { is_here: List.filled(size, true), given: List.filled(size, none) }
+  keys = names[..size].map(name => town.key_of(name))
+  var model = Model { keys, is_here: List.filled(size, true), given: List.filled(size, none) }
   for seat in 0..size { check_player(edit town, model, :forecast, seat, now) }
 
   // Generated steps alone would seldom use up the arrivals. The waits see each game through.
@@ -303,7 +330,10 @@ type Play = start | order | look | add_bot | remove_bot
 
 fn do_nuisance(edit town: Town, nuisance: Nuisance, now: MonotonicTime) {
   match nuisance {
-    :arrive(who) => town.join(names[who], now) catch _ {}
+    :arrive(who) => {
+      is_back = town.game?.has_stand_in_for(names[who]) == true
+      town.join(names[who], now, if is_back { town.key_of(names[who]) } else { none }) catch _ {}
+    }
     :depart(who) => if town.names().has(names[who]) { town.leave(names[who], now) }
     :talk(who) => if town.names().has(names[who]) { town.act(names[who], :say("hey"), now) }
     :rant(who) => if town.names().has(names[who]) {
@@ -668,7 +698,7 @@ fn heard_in_bobs_name(take town: Town, order: orders.Order?, now: MonotonicTime)
   }
 
   town.leave("bob", now)
-  town.join("bob", now)
+  town.join("bob", now, town.key_of("bob"))
   town.act("bob", :look, now)
   town.act("bob", :order("weigh", "hill"), now)
   town.act("bob", :look, now)
@@ -700,7 +730,7 @@ test "coming back doesn't renew an allowance for talk" {
   var town = started(3, now)
   for _ in 0..3 { town.act("bob", :say("hey"), now) }
   town.leave("bob", now)
-  town.join("bob", now)
+  town.join("bob", now, town.key_of("bob"))
   for _ in 0..5 { town.act("bob", :say("hey"), now) }
   expect town.take_outbox("ann").text.count("<bob> hey") == 5
 }
@@ -717,7 +747,7 @@ test "a player who comes back for the last storm wins under their own name" {
   }
 
   town.leave("bob", now)
-  town.join("bob", now)
+  town.join("bob", now, town.key_of("bob"))
   town.act("bob", :order("clear", "outfall"), now)
   town.keep_time(now + 90s)
   expect town.take_outbox("ann").text.contains("The game goes to Birch (bob).")

@@ -7,6 +7,7 @@ nothing, and nothing closes. Each trial has a town of its own, and they all run 
 import asyncio
 import ctypes
 import os
+import re
 import socket
 import struct
 import subprocess
@@ -86,7 +87,8 @@ async def link_dies(town, in_game, talk_at):
     # Resends come at doubling intervals, so on a slower link than this one, news that's sent as an
     # outage begins may not be sent again for twice its length.
     assert 0 not in talk_at or seconds > 2 * HARMLESS_OUTAGE, f"dropped after {seconds:.1f} seconds"
-    await Player().join(f"bob {town}", "bob is back" if in_game else "bob has joined")
+    [words] = re.findall(r"type: join (.*)", bob.heard)
+    await Player().join(words, "bob is back" if in_game else "bob has joined")
     return seconds
 
 

@@ -17,12 +17,15 @@ DISTRICTS = ["alder", "birch", "cedar", "daisy", "elder"]
 
 
 class Player:
-    async def join(self, name, town, greeting="has joined"):
+    async def join(self, name, town):
         self.name = name
-        self.reader, self.writer = await asyncio.open_connection("127.0.0.1", PORT)
+        await self.connect()
         self.send(f"join {name} {town}")
-        await self.read_until(greeting)
+        self.key = (await self.read_until("To come back if you drop")).split()[-1]
         return self
+
+    async def connect(self):
+        self.reader, self.writer = await asyncio.open_connection("127.0.0.1", PORT)
 
     def send(self, line):
         self.writer.write(f"{line}\r\n".encode())
@@ -181,10 +184,14 @@ async def say_longest_lines(players):
 
 
 async def drop_and_come_back(player, town, witness):
-    """The `join` has 400 bytes."""
+    """Each `join` has 400 bytes."""
     player.writer.transport.abort()
     await witness.read_until(f"{player.name} has left, and a bot takes over")
-    await player.join(player.name, town.rjust(400 - len(f"join {player.name} ")), "is back")
+    await player.connect()
+    join = f"join {player.name} {town} "
+    for key, reply in [(player.key * 50, "give your key"), (witness.key, "give your key"), (player.key, "is back")]:
+        player.send((join + key.rjust(400 - len(join)))[:400])
+        await player.read_until(reply)
 
 
 async def play(town, size):
