@@ -1101,3 +1101,85 @@ test "rivals who try a leaver's name as he comes back don't keep him out" with s
     expect replies[1..].all(reply => reply.count(give_key) + reply.count(mid_game) == 10)
   })
 }
+
+// Bob drops and is back at once. Returns what he's told, once the others have heard of it.
+fn drop_and_return(rejoin: Str) -> Text {
+  reconnect("bob")
+  news = send("bob", rejoin)
+  for player in ["ann", "cat"] { expect receive(player).ends_with(bob_has_left + bob_is_back) }
+  news
+}
+
+test "a player who comes back before ordering has their forecast, and is waited for"
+    with scenarios {
+  with_server(() => {
+    (rejoin, briefing) = start_with_bob()
+    news = drop_and_return(rejoin)
+    expect news.contains(forecast_in(briefing)) and not news.contains("\n>")
+
+    for (player, order, awaited) in [
+      ("cat", "weigh hill", "ann, bob"),
+      ("bob", "weigh quay", "ann"),
+    ] {
+      waiting = "{player} has given an order. Waiting for {awaited}.\n"
+      expect send(player, order) == "Your secret order: {order}.\n{waiting}"
+      expect ["ann", "bob", "cat"].all(other => other == player or receive(other) == waiting)
+    }
+
+    expect row_of("Birch", send("ann", "weigh hill")) == ("bob", "weigh quay")
+  })
+}
+
+test "a player who comes back and gives no order has none, unless they leave again" with scenarios {
+  scenarios.run(main, settings: ["--listen", "127.0.0.1:8090", "--seconds", "5"], () => {
+    (rejoin, _) = start_with_bob()
+    reconnect("bob")
+    wait(2s)
+    expect send("bob", rejoin).contains("The storm breaks in 3 seconds")
+    for player in ["ann", "cat"] { expect not send(player, "weigh hill").contains("breaks") }
+    if each(false, true) {
+      _ = send("bob", "quit")
+      expect has_order("Birch", "bob*", receive("ann"))
+    } else {
+      wait(1.5s)
+      expect not receive("ann").contains("breaks")
+      wait(500ms)
+      expect row_of("Birch", receive("ann")) == ("bob", "(none)")
+    }
+  })
+}
+
+test "a player who drops in a pause and comes back in the next storm can play it" with scenarios {
+  with_server(() => {
+    (rejoin, _) = drop_bob_after_storm()
+    wait(11s)
+    news = send("bob", rejoin)
+    expect news.contains("Storm 2 of 5") and not news.contains("\n>")
+    [hill, quay] = forecast_in(news).words().filter_map(word => word.to_int()) else panic("no rain")
+
+    _ = send("cat", "weigh hill")
+    waiting = "ann has given an order. Waiting for bob.\n"
+    expect send("ann", "weigh hill").ends_with(waiting)
+    expect receive("bob").ends_with(waiting) and receive("cat") == waiting
+    expect send("bob", "weigh quay").contains("Birch     bob     {hill}+{quay} ")
+  })
+}
+
+test "a player who comes back after ordering has their forecast and order, which stands"
+    with scenarios {
+  with_server(() => {
+    (rejoin, briefing) = start_with_bob()
+    _ = send("bob", "clear outfall")
+    for _ in 0..each(1, 2) {
+      news = drop_and_return(rejoin)
+      expect news.contains(forecast_in(briefing)) and news.contains("\n> clear outfall")
+    }
+
+    // As ever, the others don't hear of a change.
+    order = each("clear outfall", "weigh quay")
+    if order != "clear outfall" { expect send("bob", order) == "Your secret order: {order}.\n" }
+    expect send("ann", "weigh hill")
+      == "Your secret order: weigh hill.\nann has given an order. Waiting for cat.\n"
+    expect row_of("Birch", send("cat", "weigh hill")) == ("bob", order)
+  })
+}
