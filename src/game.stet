@@ -142,6 +142,18 @@ pub spec fn Game.hands_back(self, before: Game, player: Str) -> Bool {
     }
 }
 
+// A person who drops and is back before the storm breaks finds the game just as they left it, with
+// the same forecast, and their own order or none. Nothing calls this.
+pub fn dropping_costs_nothing(edit game: Game, player: Str) -> Bool {
+  require not game.has_stand_in_for(player)
+  claim result
+
+  before = copy game
+  game.hand_to_stand_in(player)
+  game.hand_back(player)
+  game == before
+}
+
 // If a bot has this district, and the coming storm has no order from it yet, the bot gives one.
 fn consult_bot(players: [Keeper], seat: Seat, edit plans: Plans) {
   claim if players[seat] is :person(_) {

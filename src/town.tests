@@ -121,14 +121,10 @@ table Pause  | seconds: Int {
 }
 
 // A game as NOTES.md describes it. `given` is each district's order, if a person typed it.
-// `returned` has the districts that were taken back during this storm, and `unseen` those of them
-// that have given no order since.
 data Model {
   keys: List<Text>,
   is_here: List<Bool>,
   given: List<Text?>,
-  returned: Set<Int> = Set(),
-  unseen: Set<Int> = Set(),
   storm: Int = 1,
   has_broken: Bool = false,
   seconds_left: Int = 90,
@@ -138,9 +134,7 @@ data Model {
 type Turn = nothing | report | forecast
 
 // A bot orders for any district that's left to it with no order.
-fn Model.has_bots_order(self, seat: Int) -> Bool {
-  @given[seat] is none and (not @is_here[seat] or @returned.has(seat))
-}
+fn Model.has_bots_order(self, seat: Int) -> Bool { @given[seat] is none and not @is_here[seat] }
 
 fn Model.move_on(edit self) -> Turn {
   is_waiting = any seat in 0..@given.size { @given[seat] is none and not @has_bots_order(seat) }
@@ -168,11 +162,7 @@ fn give(edit town: Town, edit model: Model, seat: Seat, pick: Pick, now: Monoton
   if model.is_here.get(seat) != true { return }
   wording = orders.all[pick].wording(seat, model.given.size)
   [verb, target] = wording.words().list() else panic("an order is two words")
-  if not model.has_broken {
-    model.given[seat] = wording
-    model.unseen.swap_remove(seat)
-  }
-
+  if not model.has_broken { model.given[seat] = wording }
   town.act(names[seat], :order(verb, target), now)
 }
 
@@ -221,12 +211,14 @@ fn join(edit town: Town, edit model: Model, seat: Seat, now: MonotonicTime) {
     town.join(names[seat], now, key)
     expect town.running_game().totals == before.running_game().totals
     expect town.roll == before.roll + [Keeper.person(names[seat])]
-    expect read_news(edit town).all(news => news.starts_with("{names[seat]} is back. In town: "))
+    expect town.deadline == before.deadline
     model.is_here[seat] = true
-    if not model.has_broken {
-      model.returned.add(seat)
-      model.unseen.add(seat)
-    }
+
+    // Everyone is told, and the player also gets what `look` shows.
+    back = "{names[seat]} is back. In town: {town.names().join(", ")}.\n"
+    news = read_news(edit town)
+    town.act(names[seat], :look, now)
+    expect news == read_news(edit town).map(seen => back + seen)
   }
 }
 
@@ -258,8 +250,7 @@ fn check_player(edit town: Town, model: Model, turn: Turn, seat: Seat, now: Mono
     seen.contains(" in {model.seconds_left} s")
   }
 
-  expect seen.contains("units on {district_name(seat)} Hill")
-    == not (model.has_broken or model.returned.has(seat))
+  expect seen.contains("units on {district_name(seat)} Hill") == not model.has_broken
   if not is_over {
     neighbor = (seat + 1) % model.given.size
     shown = model.name(neighbor)
@@ -267,7 +258,7 @@ fn check_player(edit town: Town, model: Model, turn: Turn, seat: Seat, now: Mono
   }
 
   marked = seen.lines().first_where(line => line.starts_with("> ")).map(line => line[2..17].trim())
-  expect marked == if model.has_broken or model.unseen.has(seat) { none } else { model.given[seat] }
+  expect marked == if model.has_broken { none } else { model.given[seat] }
 }
 
 test "a game agrees with a plain model, whoever orders, leaves, comes back or waits" (
@@ -286,9 +277,7 @@ test "a game agrees with a plain model, whoever orders, leaves, comes back or wa
     match step {
       :give(seat, pick) => give(edit town, edit model, seat, pick, now)
       :all_give(pick) => for seat in 0..size {
-        // Once the storm breaks, a player who came back is too late to replace a bot's order.
-        is_awaited = model.given[seat] is none and not model.has_bots_order(seat)
-        if is_awaited { give(edit town, edit model, seat, pick, now) }
+        if model.given[seat] is none { give(edit town, edit model, seat, pick, now) }
       }
       :leave(seat) => leave(edit town, edit model, seat, now)
       :join(seat) => join(edit town, edit model, seat, now)
