@@ -1,8 +1,7 @@
 # Notes
 
 ## Open questions about the spec
-1. Should someone who comes back during a storm see that storm's forecast and order? The ticket shows them the game "as by `look`". But anyone can type `join bob`, so Ann could read Birch's secrets from a second connection, against rules 5 and 12. For now they get in, and those two things stay hidden. Showing them safely would take proof of who is typing, such as a password.
-2. Should that storm wait for them? For now it doesn't, since their district already has an order, and they may never have seen its forecast.
+None.
 
 ## Rules that must always hold
 1. All the rain is accounted for in whole units: in the pipes, on the streets or in the river.
@@ -16,12 +15,13 @@
 9. Every line that another player wrote begins with their name, and fits on one row of an 80-column terminal.
 10. After any storm breaks, my town forecasts no other for 10 seconds.
 11. A bot knows no more than a person in its district would. The others' rain and orders for the coming storm never affect its choice.
-12. Nobody sees a bot's forecast or order until the storm has broken.
+12. Nobody sees a bot's forecast or order until the storm has broken. A stand-in's district is still its leaver's, so that forecast is theirs to see.
 13. A bot never holds up a storm, and nobody who tries to join is told that a town with a bot is full.
 14. Nobody can take a district from a person who is still connected, or from a bot that was added.
 15. Coming back changes nobody's points or flooding.
 16. Only someone with my key can take my district, or see its forecast or order before the storm breaks.
 17. The server shows my key to nobody else.
+18. Leaving and coming back never move a deadline.
 
 ## Other rules
 - The districts form a ring, and each has a hill street and a quay street. A hill drains to the quays of the next two districts, and each quay has an outfall to the river.
@@ -46,7 +46,7 @@
 - With no key or a wrong one, that `join` gets `To come back, give your key: join NAME TOWN KEY`, even if there's no arrival left. Any word counts as a key, and tries aren't limited.
 - In a game where Bob still counts as connected, his key gets `Your old connection is still open. Try again soon.`, and anything else gets the usual refusal. Neither that nor a wrong key changes anything, uses an arrival or reaches anyone else.
 - Someone who comes back goes at the end of the roll, displaces no bot, uses an arrival, and is a newcomer for talk. With no arrival left, they get the usual refusal and nothing changes.
-- Someone who comes back between a storm's forecast and its breaking sees the drains, but not that forecast or the order that the district already has. That order stands unless they give another, which they can see and which isn't announced.
+- Someone who comes back between a storm's forecast and its breaking gets their full briefing. An order that they gave for that storm stands, and is marked. A stand-in's is withdrawn unseen, and they're then like anyone who has yet to order. If they leave again with none, a stand-in gives one.
 - After a game, the people and the bots that they added stay in their town, and can start another 10 seconds after its last storm broke. Joining, leaving, talking and orders neither lengthen nor shorten that pause, and nothing is announced when it ends.
 - In that pause, the roll call says ``In N seconds, type `start` to play.`` in place of ``Type `start` to play.``, with N rounded up. `start` gives just its sender the roll call, and isn't remembered.
 - A town goes when its last person does, with its bots and any game, even in a pause. A new town's first game needs no wait.

@@ -38,7 +38,7 @@ data Guess { rain: List<Rain>, orders: List<Order?> }
 // The others may have any rain that could be dealt, and give any order.
 fn guess_secrets(view: View) -> Guess {
   var rain = List.filled_by(view.town.size, _ => weather.deal_rain())
-  if view.rain is some(own) { rain[view.seat] = own }
+  rain[view.seat] = view.rain
   Guess { rain, orders: List.filled_by(view.town.size, _ => any_order()) }
 }
 

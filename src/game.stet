@@ -29,6 +29,11 @@ pub type Game {
     every seat, player in @players { player is :person(_) or plans.has_order_from(seat) }
   }
 
+  // A person's district never has a bot's order.
+  claim if @plans is some(plans) {
+    every seat, player in @players { player is not :person(_) or not plans.has_bots_order(seat) }
+  }
+
 // Each district has the player that it had, or has passed between a person and their own stand-in.
 pub spec fn Game.keeps_districts(self, before: Game) -> Bool {
   @players.size == before.players.size and every seat, was in before.players {
@@ -115,19 +120,18 @@ pub fn Game.has_stand_in_for(self, player: Str) -> Bool {
   @players.any(it => it.stands_in_for(player))
 }
 
-// This person takes their district back from their stand-in. Anyone can give their name, so they
-// aren't shown the rain or the order that it already has for a coming storm.
+// This person takes their district back from their stand-in, which takes back any order of its own.
 pub fn Game.hand_back(edit self, player: Str) {
   claim @hands_back(old self, player)
   claim @stand_ins() == (old self).stand_ins() - 1
 
   seat = @players.find_where(it => it.stands_in_for(player)) else panic("they have a stand-in")
   @players[seat] = :person(player)
-  if edit @plans is some(plans) { plans.hide_secrets(seat) }
+  if edit @plans is some(plans) { plans.withdraw_bots_order(seat) }
 }
 
-// The player has the district that their stand-in had, and any coming storm's secrets are hidden
-// there. No score, order or other district has changed.
+// The player has the district that their stand-in had, without any order that the stand-in gave.
+// No score, other order or other district has changed.
 pub spec fn Game.hands_back(self, before: Game, player: Str) -> Bool {
   before.players.find_where(it => it.stands_in_for(player)) is some(seat)
     and @storm == before.storm
@@ -136,7 +140,7 @@ pub spec fn Game.hands_back(self, before: Game, player: Str) -> Bool {
     and @players[seat] == :person(player)
     and (every other, was in before.players { other == seat or @players[other] == was })
     and if before.plans is some(planned) {
-      @plans is some(plans) and plans.hides(planned, seat)
+      @plans is some(plans) and plans.withdraws(planned, seat)
     } else {
       @plans is none
     }
@@ -167,7 +171,8 @@ fn consult_bot(players: [Keeper], seat: Seat, edit plans: Plans) {
   claim plans == old plans or (last bots.choose returned order and plans.view(seat).order == order)
 
   skill = players[seat].skill() else return
-  if not plans.has_ordered(seat) { plans.give(seat, bots.choose(skill, plans.view(seat))) }
+  if plans.has_ordered(seat) { return }
+  plans.give(seat, bots.choose(skill, plans.view(seat)), is_from_bot: true)
 }
 
 pub fn Game.view(self, player: Str) -> View? { @plans?.view(@seat(player)) }

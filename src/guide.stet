@@ -27,7 +27,6 @@ pub const help = """
   If you leave a game or drop out, a bot takes over your district. To take it
   back before the game ends, type `join NAME TOWN KEY`. You're given your key
   when you join, and `look` shows it again between games. Keep it to yourself.
-  If a storm is already forecast, you won't see its rain or your earlier order.
 
   """
 

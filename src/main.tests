@@ -913,54 +913,6 @@ test "a player comes back only to the town that they name, while it has a person
   })
 }
 
-fn shows_no_secret(briefing: Str) -> Bool {
-  briefing.contains("Birch's forecast and earlier order stay secret.")
-    and not briefing.contains("units on")
-    and not briefing.contains("\n>")
-}
-
-test "a player who comes back in mid-storm learns no forecast or order" with scenarios {
-  with_server(() => {
-    (rejoin, _) = start_with_bob()
-    has_ordered = each(false, true)
-    if has_ordered { _ = send("bob", "weigh quay") }
-    close("bob")
-    _ = receive("spy")
-    news = send("spy", rejoin)
-    expect news.starts_with(bob_is_back) and shows_no_secret(news)
-    expect news.lines().all(line => line.size <= 80)
-    expect shows_no_secret(send("spy", "look"))
-
-    // The order that Birch had stands, so the storm doesn't wait for another.
-    expect send("ann", "weigh hill").ends_with("ann has given an order. Waiting for cat.\n")
-    report = send("cat", "weigh hill")
-    expect has_order("Birch", "bob", report)
-    if has_ordered { expect row_of("Birch", report).1 == "weigh quay" }
-
-    wait(11s)
-    expect forecast_in(receive("spy")).contains("on Birch Hill")
-  })
-}
-
-test "a player who comes back in mid-storm can give an order, which only they see" with scenarios {
-  with_server(() => {
-    (rejoin, _) = start_with_bob()
-    _ = send("bob", "weigh quay")
-    reconnect("bob")
-    _ = send("bob", rejoin)
-    _ = receive("ann")
-    expect send("bob", "clear outfall") == "Your secret order: clear outfall.\n"
-    expect receive("ann") == ""
-    seen = send("bob", "look")
-    expect seen.contains("\n> clear outfall") and not seen.contains("units on")
-
-    close("bob")
-    expect shows_no_secret(send("spy", rejoin))
-    wait(90s)
-    expect row_of("Birch", receive("ann")) == ("bob", "clear outfall")
-  })
-}
-
 test "of four who come back under one name at once, one gets in" with scenarios {
   with_server(() => {
     (rejoin, _) = drop_bob_after_storm()
@@ -971,19 +923,27 @@ test "of four who come back under one name at once, one gets in" with scenarios 
   })
 }
 
-test "a player who comes back as the last order arrives sees no secret before the storm"
+test "a player who comes back as the last order arrives is waited for, or else missed the storm"
     with scenarios {
   with_server(() => {
-    (rejoin, _) = start_with_bob()
+    (rejoin, briefing) = start_with_bob()
     _ = send("ann", "weigh hill")
     reconnect("bob")
     replies = simulate(only: [], () => tasks.map_index(2, i => {
       if i == 0 { send("bob", rejoin) } else { send("cat", "weigh hill") }
     }))
 
-    expect replies[0].starts_with(bob_is_back) and not replies[0].contains("units on")
+    expect replies[0].starts_with(bob_is_back)
+    is_in_time = replies[0].contains(forecast_in(briefing))
+    _ = send("bob", "weigh quay")
     news = receive("ann")
     expect news.count(bob_is_back) == 1 and news.count("breaks ===") == 1
+    expect if is_in_time {
+      row_of("Birch", news) == ("bob", "weigh quay")
+    } else {
+      has_order("Birch", "bob*", news)
+    }
+
     wait(11s)
     expect forecast_in(receive("bob")).contains("on Birch Hill")
   })
@@ -1132,18 +1092,24 @@ test "a player who comes back before ordering has their forecast, and is waited 
 
 test "a player who comes back and gives no order has none, unless they leave again" with scenarios {
   scenarios.run(main, settings: ["--listen", "127.0.0.1:8090", "--seconds", "5"], () => {
-    (rejoin, _) = start_with_bob()
+    gather(["ann", "bob", "cat"])
+    rejoin = way_back("bob")
+    deadline = checkpoint().at + 5000
+    _ = send("ann", "start")
     reconnect("bob")
     wait(2s)
     expect send("bob", rejoin).contains("The storm breaks in 3 seconds")
-    for player in ["ann", "cat"] { expect not send(player, "weigh hill").contains("breaks") }
+    for player in ["ann", "cat"] { expect not send(player, "weigh hill").contains("breaks =") }
     if each(false, true) {
       _ = send("bob", "quit")
       expect has_order("Birch", "bob*", receive("ann"))
     } else {
-      wait(1.5s)
-      expect not receive("ann").contains("breaks")
-      wait(500ms)
+      _ = receive("ann")
+
+      // A `receive` listens for 200 ms, and the server checks the clock every 250.
+      wait(Duration.from_ms(deadline - 210 - checkpoint().at))
+      expect receive("ann") == ""
+      wait(100ms)
       expect row_of("Birch", receive("ann")) == ("bob", "(none)")
     }
   })

@@ -6,66 +6,58 @@ import ./orders { Order }
 import ./water { Outcome }
 import ./weather { Forecast }
 
-pub type Plans { forecast: Forecast, orders: List<Order?>, hidden: List<Hidden> }
-  claim @orders.size == @forecast.town.size and @hidden.size == @orders.size
-
-  // Only an order that has been given is ever hidden.
-  claim every seat, hidden in @hidden { not hidden.order or @orders[seat] is not none }
-
-// Which of a district's secrets are left out of its own view, because they were someone else's.
-data Hidden { rain: Bool = false, order: Bool = false }
+// `is_from_bot` marks the orders that a bot gave.
+pub type Plans { forecast: Forecast, orders: List<Order?>, is_from_bot: List<Bool> }
+  claim @orders.size == @forecast.town.size and @is_from_bot.size == @orders.size
+  claim every seat, is_marked in @is_from_bot { not is_marked or @orders[seat] is not none }
 
 pub fn Plans.new(take forecast: Forecast) -> Plans {
   size = forecast.town.size
-  Plans { forecast, orders: List.filled(size, none), hidden: List.filled(size, Hidden {}) }
+  Plans { forecast, orders: List.filled(size, none), is_from_bot: List.filled(size, false) }
 }
 
 // This replaces any order that the district gave before.
-pub fn Plans.give(edit self, seat: Seat, order: Order) {
+pub fn Plans.give(edit self, seat: Seat, order: Order, is_from_bot: Bool = false) {
   claim @orders[seat] == order
   claim every other in 0..@orders.size { other == seat or @orders[other] == (old @orders)[other] }
   claim @forecast == old @forecast
 
   @orders[seat] = order
-  @hidden[seat].order = false
+  @is_from_bot[seat] = is_from_bot
 }
 
-// Whoever has the district from now on sees neither its rain nor the order that it has so far.
-pub fn Plans.hide_secrets(edit self, seat: Seat) {
-  require @has_ordered(seat)
-  claim @hides(old self, seat)
+pub fn Plans.withdraw_bots_order(edit self, seat: Seat) {
+  claim @withdraws(old self, seat)
 
-  @hidden[seat] = Hidden { rain: true, order: true }
+  if @is_from_bot[seat] { @orders[seat] = none }
+  @is_from_bot[seat] = false
 }
 
-// The district's rain and order are hidden, and nothing else has changed.
-pub spec fn Plans.hides(self, before: Plans, seat: Int) -> Bool {
-  @forecast == before.forecast and @orders == before.orders and every at, hidden in @hidden {
-    if at == seat { hidden.rain and hidden.order } else { hidden == before.hidden[at] }
+// If the district had a bot's order, it now has none. Nothing else has changed.
+pub spec fn Plans.withdraws(self, before: Plans, seat: Int) -> Bool {
+  @forecast == before.forecast and every at, was in before.orders {
+    if at == seat and before.is_from_bot[at] {
+      @orders[at] is none
+    } else {
+      @orders[at] == was and @is_from_bot[at] == before.is_from_bot[at]
+    }
   }
 }
 
 // Everyone may know that a district has given an order, but not which.
 pub fn Plans.has_ordered(self, seat: Seat) -> Bool { @orders[seat] is not none }
 
-// What one player may know. `town` is the drains before anyone's order. There's no `rain` for
-// someone who took the district over after the forecast.
-pub data View { seat: Seat, town: List<Drains>, rain: Rain?, order: Order? }
+// What one player may know. `town` is the drains before anyone's order.
+pub data View { seat: Seat, town: List<Drains>, rain: Rain, order: Order? }
 
 pub fn Plans.view(self, seat: Seat) -> View {
-  View {
-    seat,
-    town: @forecast.town,
-    rain: if @hidden[seat].rain { none } else { @forecast.rain[seat] },
-    order: if @hidden[seat].order { none } else { @orders[seat] },
-  }
+  View { seat, town: @forecast.town, rain: @forecast.rain[seat], order: @orders[seat] }
 }
 
 // A player's view is the same whatever the others' rain and orders are.
 pub proof fn view_keeps_secrets(a: Plans, b: Plans, seat: Seat) {
   require a.forecast.town == b.forecast.town and seat < a.orders.size
   require a.forecast.rain[seat] == b.forecast.rain[seat] and a.orders[seat] == b.orders[seat]
-  require a.hidden[seat] == b.hidden[seat]
 
   claim a.view(seat) == b.view(seat)
 }
@@ -74,25 +66,32 @@ pub spec fn Plans.has_order_from(self, seat: Int) -> Bool {
   0 <= seat < @orders.size and @orders[seat] is not none
 }
 
-// The district has an order, which is the one that it had if it had any. Nothing else has changed.
-pub spec fn Plans.fills_in(self, before: Plans, seat: Int) -> Bool {
-  @forecast == before.forecast
-    and @hidden == before.hidden
-    and @has_order_from(seat)
-    and every at, was in before.orders { @orders[at] == was or (at == seat and was is none) }
+pub spec fn Plans.has_bots_order(self, seat: Int) -> Bool {
+  0 <= seat < @orders.size and @is_from_bot[seat]
 }
 
-// The two differ at most in the secrets of the districts that this player doesn't look after, and
-// in those of their own district that are hidden from them.
+// The district has the order that it had, or else a bot's. Nothing else has changed.
+pub spec fn Plans.fills_in(self, before: Plans, seat: Int) -> Bool {
+  @forecast == before.forecast and @has_order_from(seat) and every at, was in before.orders {
+    if at == seat and was is none {
+      @is_from_bot[at]
+    } else {
+      @orders[at] == was and @is_from_bot[at] == before.is_from_bot[at]
+    }
+  }
+}
+
+// The two differ at most in the secrets of the districts that aren't this player's, and in any
+// order that their stand-in gave.
 pub spec fn Plans.look_alike(self, other: Plans, players: [Keeper], viewer: Str) -> Bool {
   @forecast.town == other.forecast.town
     and players.size == @orders.size
     and every seat in 0..players.size {
       (@orders[seat] is none) == (other.orders[seat] is none)
-        and if players[seat].is_person(viewer) {
-          @hidden[seat] == other.hidden[seat]
-            and (@hidden[seat].rain or @forecast.rain[seat] == other.forecast.rain[seat])
-            and (@hidden[seat].order or @orders[seat] == other.orders[seat])
+        and @is_from_bot[seat] == other.is_from_bot[seat]
+        and if players[seat].is_person(viewer) or players[seat].stands_in_for(viewer) {
+          @forecast.rain[seat] == other.forecast.rain[seat]
+            and (@is_from_bot[seat] or @orders[seat] == other.orders[seat])
         }
     }
 }

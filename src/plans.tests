@@ -27,18 +27,19 @@ test "a view has the player's own rain and latest order" {
   var plans = cloudburst()
   plans.give(0, :weigh_hill)
   plans.give(0, :clear_outfall)
-  expect plans.view(0).order == :clear_outfall and plans.view(0).rain?.hill == 12
-  expect plans.view(1).order == none and plans.view(1).rain?.hill == 0
+  expect plans.view(0).order == :clear_outfall and plans.view(0).rain.hill == 12
+  expect plans.view(1).order == none and plans.view(1).rain.hill == 0
   expect plans.has_ordered(0) and not plans.has_ordered(1)
 }
 
-test "hidden secrets leave the view but not the storm, and a new order can be seen" {
+test "a bot's order can be withdrawn, and a person's can't" {
   var plans = cloudburst()
-  plans.give(0, :clear_main(1))
-  plans.hide_secrets(0)
-  expect plans.view(0).rain is none and plans.view(0).order is none
-  expect plans.has_ordered(0) and floods(plans) == [0, 0, 2]
+  plans.give(0, :clear_main(1), is_from_bot: true)
+  expect floods(plans) == [0, 0, 2]
+  plans.withdraw_bots_order(0)
+  expect plans == cloudburst()
 
   plans.give(0, :weigh_hill)
-  expect plans.view(0).rain is none and plans.view(0).order == :weigh_hill
+  plans.withdraw_bots_order(0)
+  expect plans.view(0).order == :weigh_hill
 }

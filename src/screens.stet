@@ -10,16 +10,8 @@ import ./scores { Score }
 pub fn briefing(view: View, players: [Text]) -> Text {
   district = district_name(view.seat)
   var text = chart.before_storm(view.town, view.seat)
-  if view.rain is some(rain) {
-    text.add("Your secret forecast: {rain.hill} units on {district} Hill, ")
-    text.add("{rain.quay} on {district} Quay. Choose one order:\n")
-  } else {
-    text.add(
-      "You came back in mid-storm, so {district}'s forecast and earlier order stay secret.\n"
-    )
-    text.add("{district} has an order, which stands unless you choose another:\n")
-  }
-
+  text.add("Your secret forecast: {view.rain.hill} units on {district} Hill, ")
+  text.add("{view.rain.quay} on {district} Quay. Choose one order:\n")
   for order in orders.all {
     mark = if view.order == order { ">" } else { " " }
     wording = order.wording(view.seat, view.town.size)

@@ -3,8 +3,8 @@
 part of town
 
 // Both are waiting for a storm. They differ at most in the secrets of players other than the
-// viewer, and in what those players have been told. A stand-in is another player, so a viewer who
-// comes back may do so to a district whose rain and order differ.
+// viewer, and in what those players have been told. The viewer's district is still theirs under a
+// stand-in, but an order that the stand-in gave may differ.
 spec fn Town.looks_alike(self, other: Town, viewer: Name) -> Bool {
   @game is some(game)
     and other.game is some(other_game)
@@ -12,7 +12,7 @@ spec fn Town.looks_alike(self, other: Town, viewer: Name) -> Bool {
     and @deadline == other.deadline
     and @roll == other.roll
     and @arrivals == other.arrivals
-    and @keys == other.keys
+    and identical(@keys, other.keys)
     and @spare_talk == other.spare_talk
     and players_look_alike(@players, other.players, viewer)
 }
@@ -140,7 +140,7 @@ pub fn leaving_keeps_secrets(
   proof_only(are_secrets_kept(a, b, viewer))
 }
 
-// The visitor may be the viewer, coming back to a district whose rain and order differ.
+// The visitor may be the viewer, coming back to a district whose stand-in's order differs.
 pub fn joining_keeps_secrets(
   edit a: Town,
   edit b: Town,
@@ -156,7 +156,9 @@ pub fn joining_keeps_secrets(
   }
 
   spec before = (a.running_game(), b.running_game())
+  spec towns = (a, b)
   prove a.is_connected(visitor) == b.is_connected(visitor)
+  prove a.keys.accepts(visitor, key) == b.keys.accepts(visitor, key)
 
   refusal = try_to_join(edit a, visitor, key, now)
   is_same_reply = refusal == try_to_join(edit b, visitor, key, now)
@@ -169,12 +171,40 @@ pub fn joining_keeps_secrets(
   }
 
   prove a.deadline == b.deadline and a.roll == b.roll
+  prove a.arrivals == b.arrivals
+  prove a.spare_talk == b.spare_talk
+  prove identical(a.keys, b.keys)
   prove if refusal is none and visitor == viewer {
     a.running_game().view(viewer) == b.running_game().view(viewer)
   }
 
-  prove players_look_alike(a.players, b.players, viewer)
+  prove if refusal is none and visitor == viewer {
+    a.situation(viewer, now) == b.situation(viewer, now)
+  }
+
+  prove a.news_of_return(visitor, now) == b.news_of_return(visitor, now)
+  prove players_look_alike(a.players, b.players, viewer) by {
+    if refusal is none { same_return_is_told(towns, (a, b), viewer, visitor, now) }
+  }
+
   proof_only(a.looks_alike(b, viewer) and is_same_reply)
+}
+
+proof fn same_return_is_told(
+  before: (Town, Town),
+  after: (Town, Town),
+  viewer: Name,
+  visitor: Name,
+  now: MonotonicTime,
+) {
+  require players_look_alike(before.0.players, before.1.players, viewer)
+  require before.0.spare_talk == before.1.spare_talk
+  require after.0.tells_of_return(before.0, visitor, now)
+  require after.1.tells_of_return(before.1, visitor, now)
+  require after.0.news_of_return(visitor, now) == after.1.news_of_return(visitor, now)
+  require visitor != viewer or after.0.situation(viewer, now) == after.1.situation(viewer, now)
+
+  claim players_look_alike(after.0.players, after.1.players, viewer)
 }
 
 fn try_to_join(edit town: Town, name: Name, key: Text?, now: MonotonicTime) -> Refusal? {
@@ -248,6 +278,13 @@ pub fn order_keeps_secrets(
   b.act(actor, :order(in_b.0, in_b.1), now)
   prove (a.coming_storm() is none) == (b.coming_storm() is none)
   prove if a.coming_storm() is not none { a.running_game().looks_alike(b.running_game(), viewer) }
+  prove if a.coming_storm() is not none { a.players.size == b.players.size }
+  prove if a.coming_storm() is not none {
+    every at in 0..a.players.size {
+      a.players[at].name == b.players[at].name and a.players[at].talk == b.players[at].talk
+    }
+  }
+
   prove if a.coming_storm() is not none { players_look_alike(a.players, b.players, viewer) }
   proof_only(are_secrets_kept(a, b, viewer))
 }

@@ -76,8 +76,8 @@ pub type Town {
   claim every pub method { @time_to_order == old @time_to_order }
 
   // Keys change only when someone joins between games.
-  claim every pub method except [join] { @keys == old @keys }
-  claim every pub method { old @game is none or @keys == old @keys }
+  claim every pub method except [join] { identical(@keys, old @keys) }
+  claim every pub method { old @game is none or identical(@keys, old @keys) }
 
   // Once a storm is forecast, nothing but its breaking can replace it or move its deadline.
   claim every pub method {
@@ -98,17 +98,15 @@ pub type Town {
   claim every pub method { @ousts_nobody(old self) }
 
   // Only `join`, which asks for a key, lets anyone in or takes a district from a stand-in.
-  claim every pub method except [join] { @lets_nobody_in(old self) }
+  claim every pub method except [join] { @keeps_stand_ins(old self) }
+  claim every pub method except [join, leave] { @names() == (old self).names() }
 
-spec fn Town.lets_nobody_in(self, before: Town) -> Bool {
-  (every player in @players {
-    any was in before.players { was.name == player.name }
-  })
-    and if before.game is some(was) and @game is some(game) {
-      every seat, keeper in was.players {
-        keeper is not :stand_in(_) or game.players.get(seat) == keeper
-      }
+spec fn Town.keeps_stand_ins(self, before: Town) -> Bool {
+  if before.game is some(was) and @game is some(game) {
+    game.players == was.players or every seat, keeper in was.players {
+      keeper is not :stand_in(_) or game.players.get(seat) == keeper
     }
+  }
 }
 
 spec fn Town.ousts_nobody(self, before: Town) -> Bool {
@@ -183,6 +181,29 @@ spec fn Town.tells_only_briefings(self, before: Town, news: Str, now: MonotonicT
         and (outbox.is_last or outbox.text == was.outbox.text + news + @situation(was.name, now))
     }
   }
+}
+
+// Everyone has been told who is back, and that person has also been told what `look` would show,
+// unless they have fallen too far behind. They take over a leaver's allowance for talk.
+spec fn Town.tells_of_return(self, before: Town, name: Name, now: MonotonicTime) -> Bool {
+  news = @news_of_return(name, now)
+  @players.size == before.players.size + 1
+    and (every at, was in before.players { is_told(was, news, @players[at]) })
+    and @players[before.players.size].name == name
+    and @players[before.players.size].talk
+      == (before.spare_talk.last() else Bucket.full(talk_limit, now))
+    and holds_just(@players[before.players.size].outbox, news, @situation(name, now))
+}
+
+spec fn holds_just(outbox: Outbox, first: Str, second: Str) -> Bool {
+  outbox.is_last == (first.size + second.size > max_outbox_size)
+    and if first.size > max_outbox_size {
+      outbox.text == "You fell too far behind.\n"
+    } else if outbox.is_last {
+      outbox.text == first + "You fell too far behind.\n"
+    } else {
+      outbox.text == first + second
+    }
 }
 
 // If a storm has broken since `before`, all who are still here had given an order, apart from the
@@ -263,6 +284,8 @@ pub fn Town.join(edit self, name: Name, now: MonotonicTime, key: Text? = none) f
     @game is some(game) and game.hands_back(was, name) and @roll == old @roll + [:person(name)]
   }
 
+  claim if succeeds and old @game is not none { @tells_of_return(old self, name, now) }
+
   // Only a lack of arrivals keeps out someone who has left, has a stand-in and gives their key.
   claim if old @game is some(was) and was.players.has(:stand_in(name)) {
     succeeds
@@ -285,6 +308,7 @@ pub fn Town.join(edit self, name: Name, now: MonotonicTime, key: Text? = none) f
 // The only way into a game that has begun is in place of one's own stand-in, with one's key.
 fn Town.come_back(edit self, name: Name, key: Text?, now: MonotonicTime) fails Refusal {
   require not @is_empty()  // A town goes when its last person does.
+  claim if succeeds { @tells_of_return(old self, name, now) }
 
   has_key = @keys.accepts(name, key)
   if @is_connected(name) and has_key { fail Refusal.still_connected }
@@ -296,8 +320,12 @@ fn Town.come_back(edit self, name: Name, key: Text?, now: MonotonicTime) fails R
   if @arrivals.try_take(arrival_limit, now) is not :allowed { fail Refusal.too_busy }
   @running_game().hand_back(name)
   @admit(name, now)
-  @tell_everyone("{name} is back. {@roll_call(now)}\n")
+  @tell_everyone(@news_of_return(name, now))
   @tell(name, @situation(name, now))
+}
+
+fn Town.news_of_return(self, name: Name, now: MonotonicTime) -> Text {
+  "{name} is back. {@roll_call(now)}\n"
 }
 
 fn Town.is_connected(self, name: Name) -> Bool { @players.any(player => player.name == name) }
@@ -317,6 +345,10 @@ fn Town.announce_arrival(edit self, name: Str, now: MonotonicTime) {
 }
 
 pub fn Town.leave(edit self, name: Name, now: MonotonicTime) {
+  claim every player in @players {
+    any was in old @players { was.name == player.name }
+  }
+
   claim @has_waited_for_others(old self, name)
   claim @keeps_pause(old self, now)
   claim (@coming_storm() is not none) == (old self).awaits_other_than(name)

@@ -679,13 +679,8 @@ test "a bot gives the same order whatever rain and orders the others have" {
   expect deals == 4  // Each of the two others has a total, and a part on the hill.
 }
 
-// All that's told before the storm to someone who takes Bob's name after he has left.
-fn heard_in_bobs_name(take town: Town, order: orders.Order?, now: MonotonicTime) -> Text {
-  if order?.wording(1, 3) is some(wording) {
-    [verb, target] = wording.words().list() else panic("an order is two words")
-    town.act("bob", :order(verb, target), now)
-  }
-
+// All that Bob is told before the storm, if he drops and is back at once.
+fn heard_on_return(take town: Town, now: MonotonicTime) -> Text {
   town.leave("bob", now)
   town.join("bob", now, town.key_of("bob"))
   town.act("bob", :look, now)
@@ -694,24 +689,20 @@ fn heard_in_bobs_name(take town: Town, order: orders.Order?, now: MonotonicTime)
   town.take_outbox("bob").text
 }
 
-test "someone who comes back in mid-storm is told the same whatever anyone's secrets are" {
+test "someone who comes back in mid-storm learns their own rain, and no other secret" {
   now = Clock.monotonic()
   plain = with Random = RiggedRandom { high_draw: 0 } { started(3, now) }
-  expected = heard_in_bobs_name(plain, none, now)
-  for order in orders.all { expect heard_in_bobs_name(plain, order, now) == expected }
+  expected = heard_on_return(plain, now)
 
-  var deals = 0
+  var hidden_changes = 0
   for high_draw in 1..=21 {
     rigged = with Random = RiggedRandom { high_draw } { started(3, now) }
-    if rigged.running_game().view("ann")?.town != plain.running_game().view("ann")?.town {
-      continue
-    }
-
-    if rigged.game != plain.game { deals += 1 }
-    expect heard_in_bobs_name(rigged, none, now) == expected
+    is_own = rigged.running_game().view("bob") != plain.running_game().view("bob")
+    expect (heard_on_return(rigged, now) != expected) == is_own
+    if not is_own and rigged.game != plain.game { hidden_changes += 1 }
   }
 
-  expect deals == 6  // Each district has a total, and a part on the hill.
+  expect hidden_changes == 4  // Each of the two others has a total, and a part on the hill.
 }
 
 test "coming back doesn't renew an allowance for talk" {

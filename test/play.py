@@ -2,8 +2,8 @@
 """Plays whole games in many towns at once against the built server, over real sockets.
 
 The players know only what they read. They work each storm out for themselves, by the text of the
-`rules` command, and compare that with the server's charts and report. In each pause, one of them
-drops their connection and comes back.
+`rules` command, and compare that with the server's charts and report. In each pause and each storm,
+one of them drops their connection and comes back.
 """
 import asyncio
 import os
@@ -205,6 +205,9 @@ async def play(town, size):
             seat = number % size
             await drop_and_come_back(players[seat], town, witness=players[seat - 1])
         briefings = [await player.read_until("The storm breaks in") for player in players]
+        seat = (number + 1) % size
+        await drop_and_come_back(players[seat], town, witness=players[seat - 1])
+        briefings[seat] = await players[seat].read_until("The storm breaks in")
         orders = [random.choice(re.findall(r"^  (\w+ [a-z]+)  .*->", text, re.M)) for text in briefings]
         for player, order in zip(players, orders):
             player.send(order)
