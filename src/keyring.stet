@@ -13,6 +13,10 @@ pub fn Keyring.new(town: Name) -> Keyring { Keyring { town } }
 
 // Gives a newcomer a new key. Of the earlier ones, only those of the people who are present last.
 pub fn Keyring.issue(edit self, newcomer: Name, present: [Text]) {
+  claim every owner: Name {
+    owner == newcomer or not present.has(owner) or @has_same_key(old self, owner)
+  }
+
   @keys.retain((owner, _) => present.has(owner))
   @keys[newcomer] = random_id(radix.pow(key_size)).to_radix(radix, width: key_size)
 }
@@ -24,6 +28,10 @@ pub fn Keyring.accepts(self, owner: Name, typed: Text?) -> Bool {
 
 pub spec fn Keyring.is_key_of(self, owner: Name, typed: Text?) -> Bool {
   typed is some(word) and @keys.get(owner) is some(key) and word == key
+}
+
+pub spec fn Keyring.has_same_key(self, other: Keyring, owner: Name) -> Bool {
+  @keys.get(owner) == other.keys.get(owner)
 }
 
 pub fn Keyring.reminder(self, owner: Name) -> Text {

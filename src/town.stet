@@ -271,6 +271,10 @@ pub fn Town.join(edit self, name: Name, now: MonotonicTime, key: Text? = none) f
     @roll == old @roll and @players == old @players and @game == old @game
   }
 
+  // Whoever joins, those who are here keep their keys, and no deadline moves.
+  claim every player in old @players { @keys.has_same_key(old @keys, player.name) }
+  claim @deadline == old @deadline
+
   // A refusal over a key, or over an old connection, doesn't even use an arrival.
   claim if fails :key_needed or fails :still_connected { identical(self, old self) }
 
@@ -284,6 +288,7 @@ pub fn Town.join(edit self, name: Name, now: MonotonicTime, key: Text? = none) f
     @game is some(game) and game.hands_back(was, name) and @roll == old @roll + [:person(name)]
   }
 
+  // Only they are shown their briefing.
   claim if succeeds and old @game is not none { @tells_of_return(old self, name, now) }
 
   // Only a lack of arrivals keeps out someone who has left, has a stand-in and gives their key.
@@ -345,9 +350,9 @@ fn Town.announce_arrival(edit self, name: Str, now: MonotonicTime) {
 }
 
 pub fn Town.leave(edit self, name: Name, now: MonotonicTime) {
-  claim every player in @players {
-    any was in old @players { was.name == player.name }
-  }
+  // It lets nobody in, and moves no deadline unless it breaks a storm.
+  claim @players.all(player => (old self).is_connected(player.name))
+  claim @coming_storm() != (old self).coming_storm() or @deadline == old @deadline
 
   claim @has_waited_for_others(old self, name)
   claim @keeps_pause(old self, now)
