@@ -242,6 +242,20 @@ test "a storm breaks at its deadline, and a late order isn't taken for the next"
   })
 }
 
+test "an order counts for the storm in which the end of its line arrives" with scenarios {
+  with_server(() => {
+    _ = start_game(["ann", "bob", "cat"])
+    _ = write_bytes("bob", "weigh hi", 200ms)
+    wait(101s)
+    expect row_of("Birch", receive("ann")) == ("bob", "(none)")
+
+    expect send("bob", "ll").contains("Your secret order: weigh hill.")
+    _ = send("cat", "weigh quay")
+    report = send("ann", "weigh quay")
+    expect report.contains("Storm 2 breaks") and row_of("Birch", report) == ("bob", "weigh hill")
+  })
+}
+
 test "nothing that a player does puts off the deadline" with scenarios {
   with_server(() => {
     _ = start_game(["ann", "bob", "cat", "dan"])
