@@ -158,7 +158,6 @@ pub fn joining_keeps_secrets(
   spec before = (a.running_game(), b.running_game())
   spec towns = (a, b)
   prove a.is_connected(visitor) == b.is_connected(visitor)
-  prove a.keys.accepts(visitor, key) == b.keys.accepts(visitor, key)
 
   refusal = try_to_join(edit a, visitor, key, now)
   is_same_reply = refusal == try_to_join(edit b, visitor, key, now)
@@ -170,6 +169,7 @@ pub fn joining_keeps_secrets(
     }
   }
 
+  // The search is much shorter if it takes `looks_alike` a part at a time.
   prove a.deadline == b.deadline and a.roll == b.roll
   prove a.arrivals == b.arrivals
   prove a.spare_talk == b.spare_talk
@@ -178,11 +178,6 @@ pub fn joining_keeps_secrets(
     a.running_game().view(viewer) == b.running_game().view(viewer)
   }
 
-  prove if refusal is none and visitor == viewer {
-    a.situation(viewer, now) == b.situation(viewer, now)
-  }
-
-  prove a.news_of_return(visitor, now) == b.news_of_return(visitor, now)
   prove players_look_alike(a.players, b.players, viewer) by {
     if refusal is none { same_return_is_told(towns, (a, b), viewer, visitor, now) }
   }
@@ -278,13 +273,6 @@ pub fn order_keeps_secrets(
   b.act(actor, :order(in_b.0, in_b.1), now)
   prove (a.coming_storm() is none) == (b.coming_storm() is none)
   prove if a.coming_storm() is not none { a.running_game().looks_alike(b.running_game(), viewer) }
-  prove if a.coming_storm() is not none { a.players.size == b.players.size }
-  prove if a.coming_storm() is not none {
-    every at in 0..a.players.size {
-      a.players[at].name == b.players[at].name and a.players[at].talk == b.players[at].talk
-    }
-  }
-
   prove if a.coming_storm() is not none { players_look_alike(a.players, b.players, viewer) }
   proof_only(are_secrets_kept(a, b, viewer))
 }
