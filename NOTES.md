@@ -1,8 +1,5 @@
 # Notes
 
-## Open questions about the spec
-1. Should wrong keys be slowed down? The ticket gives no limit, so there's none. On loopback the server answers a million guesses a second, so a rival who kept that up for a whole game of 90-second storms would find a leaver's key about once in 6,000 games.
-
 ## Rules that must always hold
 1. All the rain is accounted for in whole units: in the pipes, on the streets or in the river.
 2. No pipe carries more than its capacity, and nothing gets through a closed gate.
