@@ -138,6 +138,43 @@ test "players keep their own district, forecast and order after another leaves" 
   })
 }
 
+test "an order may be shortened, and a mistake after it reaches nobody and leaves it standing"
+    with scenarios {
+  with_server(() => {
+    (bobs_way, _) = start_with_bob()
+    waiting = "ann has given an order. Waiting for bob, cat.\n"
+    expect send("ann", "clear out") == "Your secret order: clear outfall.\n{waiting}"
+    expect receive("bob") == waiting and receive("cat") == waiting
+
+    for line in ["clear outfalls", "weigh birch"] {
+      expect send("ann", line) == "That isn't one of your orders. Type `look` to see them.\n"
+    }
+
+    expect send("ann", "clear birch quay") == "That isn't a command. Type `help` to see them.\n"
+    expect send("ann", bobs_way) == "You have already joined.\n"
+    expect receive("bob") == ""
+
+    _ = send("bob", "weigh hill")
+    expect row_of("Alder", send("cat", "weigh hill")) == ("ann", "clear outfall")
+  })
+}
+
+test "between storms a player can talk, but can't order, start or add a bot" with scenarios {
+  with_server(() => {
+    players = ["ann", "bob", "cat"]
+    _ = start_game(players)
+    for player in players { _ = send(player, "weigh hill") }
+    for player in players { _ = receive(player) }
+
+    expect send("ann", "clear nowhere")
+      == "Too late: that storm has broken. Wait for the next forecast.\n"
+    expect send("ann", "start") == "The game has already started.\n"
+    expect send("ann", "add bot") == "Wait until this game ends.\n"
+    _ = send("ann", "say good storm")
+    for player in ["bob", "cat"] { expect receive(player) == "<ann> good storm\n" }
+  })
+}
+
 test "orders that arrive at once break the storm once" with scenarios {
   with_server(() => {
     players = ["ann", "bob", "cat", "dan"]
@@ -281,6 +318,14 @@ test "each town has its own deadline, which --seconds sets" with scenarios {
     expect receive("ann").contains("Storm 1 breaks") and receive("dan") == ""
     wait(5s)
     expect receive("dan").contains("Storm 1 breaks")
+  })
+}
+
+test "a briefing ends with the time to order, from 1 second to 600" with scenarios {
+  (seconds, time) = each(("600", "600 seconds"), ("1", "1 second"))
+  scenarios.run(main, settings: ["--listen", "127.0.0.1:8090", "--seconds", seconds], () => {
+    expect start_game(["ann", "bob", "cat"])[0]
+      .ends_with("\nThe storm breaks in {time}, or when everyone has given an order.\n")
   })
 }
 
@@ -594,6 +639,21 @@ test "a bot stands in for a dropped connection until the game ends" with scenari
   })
 }
 
+test "a stand-in takes the district that its person had, after a bot's" with scenarios {
+  with_server(() => {
+    _ = send("ann", "join ann\nadd bot")
+    gather(["bob"])
+    _ = send("ann", "start")
+    _ = send("bob", "quit")
+    expect receive("ann") == "bob has left, and a bot takes over Cedar. In town: ann, bot-1.\n"
+
+    report = send("ann", "weigh hill")
+    expect report.contains("Storm 1 breaks")
+    expect ["Alder", "Birch", "Cedar"].map(district => row_of(district, report).0)
+      == ["ann", "bot-1", "bob*"]
+  })
+}
+
 test "a leaver's order stands, and a bot takes over from one who leaves in a pause" with scenarios {
   with_server(() => {
     _ = start_game(["ann", "bob", "cat"])
@@ -812,6 +872,29 @@ test "a player who has come back plays the next storm like anyone else" with sce
     expect send("ann", "weigh hill").ends_with(waiting)
     expect receive("bob").ends_with(waiting) and receive("cat") == waiting
     expect row_of("Birch", send("bob", "weigh quay")) == ("bob", "weigh quay")
+  })
+}
+
+test "two who drop each need their own key, and are listed in the order that they came back"
+    with scenarios {
+  with_server(() => {
+    gather(["ann", "bob", "cat"])
+    (bobs_way, cats_way) = (way_back("bob"), way_back("cat"))
+    _ = send("ann", "start")
+    for player in ["bob", "cat"] { reconnect(player) }
+    _ = receive("visitor")
+    expect send("visitor", cats_way.replace("join cat", "join bob")) == give_key
+
+    cats = send("cat", cats_way)
+    expect cats.starts_with("cat is back. In town: ann, cat.\n")
+    expect forecast_in(cats).contains("on Cedar Hill")
+      and cats.contains("main to Birch Quay (bob*)")
+    bobs = send("bob", bobs_way)
+    expect bobs.starts_with(bob_is_back) and forecast_in(bobs).contains("on Birch Hill")
+
+    _ = receive("ann")
+    expect send("ann", "weigh hill")
+      == "Your secret order: weigh hill.\nann has given an order. Waiting for cat, bob.\n"
   })
 }
 
@@ -1049,6 +1132,21 @@ test "a key lasts through returns and later games, and isn't sent again" with sc
     }
 
     expect others.count("The game goes to") == 4 and not others.contains(key)
+  })
+}
+
+test "a key works only in the town that gave it" with scenarios {
+  with_server(() => {
+    _ = start_game(["ann", "bob", "cat"])
+    _ = send("other_ann", "join ann delft")
+    key = key_in(send("other_bob", "join bob delft"))
+    _ = send("other_cat", "join cat delft\nstart")
+    for connection in ["bob", "other_bob"] { close(connection) }
+    for connection in ["ann", "cat", "visitor"] { _ = receive(connection) }
+
+    expect send("visitor", "join bob main {key}") == give_key
+    expect send("visitor", "join bob delft {key}").starts_with(bob_is_back)
+    expect receive("ann") == "" and receive("cat") == ""
   })
 }
 

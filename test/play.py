@@ -240,11 +240,13 @@ async def play_everywhere():
 
 
 command = [os.environ["PROGRAM"], "--listen", f"127.0.0.1:{PORT}"]
-assert subprocess.run(command + ["--seconds", "0"], capture_output=True, timeout=10).returncode == 2
+for seconds in ["0", "601"]:
+    assert subprocess.run(command + ["--seconds", seconds], capture_output=True, timeout=10).returncode == 2
 
 server = subprocess.Popen(command, stdout=subprocess.PIPE)
 try:
     assert server.stdout.readline().startswith(b"listening on")
+    assert subprocess.run(command, capture_output=True, timeout=10).returncode == 1  # The port is in use.
     asyncio.run(play_everywhere())
     server.terminate()
     assert server.wait(10) == 0
