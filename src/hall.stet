@@ -3,7 +3,8 @@
 import shared_state { SharedState, Table, Visitor }
 import tasks
 import ./command { Action, Name }
-import ./town { Outbox, Refusal, Town }
+import ./outbox { Outbox }
+import ./town { Refusal, Town }
 
 pub shared port Shared = SharedState<Hall>
 

@@ -9,6 +9,7 @@ import ./drains { district_name, max_districts, min_districts }
 import ./game { Game, returns_look_alike, stand_ins_look_alike, storms_per_game }
 import ./keepers { Keeper }
 import ./keyring { Keyring }
+import ./outbox { Outbox, no_mail }
 import ./screens
 import ./speech { is_speech }
 
@@ -22,17 +23,6 @@ const talk_limit = BucketLimit { n: 1, per: 2s, burst: 5 }
 // Everyone hears of each arrival and departure, so those need a limit too. This one lets a full
 // town gather, and then all reconnect at once.
 const arrival_limit = BucketLimit { n: 1, per: 2s, burst: 2 * max_districts }
-
-const max_outbox_size = 16 << 10  // A player who falls further behind than this is disconnected.
-
-// What a player has yet to be sent. If `is_last` is set, their connection ends after that.
-pub data Outbox { text: Text = "", is_last: Bool = false }
-
-fn Outbox.add(edit self, text: Str) {
-  if @is_last { return }
-  @is_last = @text.size + text.size > max_outbox_size
-  @text.add(if @is_last { "You fell too far behind.\n" } else { text })
-}
 
 type Player { name: Name, talk: Bucket, outbox: Outbox = Outbox {} }
 
@@ -192,18 +182,8 @@ spec fn Town.tells_of_return(self, before: Town, name: Name, now: MonotonicTime)
     and @players[before.players.size].name == name
     and @players[before.players.size].talk
       == (before.spare_talk.last() else Bucket.full(talk_limit, now))
-    and holds_just(@players[before.players.size].outbox, news, @situation(name, now))
-}
-
-spec fn holds_just(outbox: Outbox, first: Str, second: Str) -> Bool {
-  outbox.is_last == (first.size + second.size > max_outbox_size)
-    and if first.size > max_outbox_size {
-      outbox.text == "You fell too far behind.\n"
-    } else if outbox.is_last {
-      outbox.text == first + "You fell too far behind.\n"
-    } else {
-      outbox.text == first + second
-    }
+    and @players[before.players.size].outbox.mail()
+      == no_mail().plus(news).plus(@situation(name, now))
 }
 
 // If a storm has broken since `before`, all who are still here had given an order, apart from the
@@ -235,7 +215,7 @@ spec fn Town.tells_others_only_speech(self, before: Town, speaker: Name) -> Bool
   @players.size == before.players.size and every at, was in before.players {
     (earlier, text) = (was.outbox.text, @players[at].outbox.text)
     was.name == speaker
-      or text == earlier + "You fell too far behind.\n"
+      or @players[at].outbox.mail() == was.outbox.mail().cut_off()
       or (text.starts_with(earlier) and is_speech(text.bytes[earlier.size..], speaker))
   }
 }
@@ -652,16 +632,9 @@ fn Town.tell_everyone(edit self, text: Str) {
 
 // The text has been added to the player's outbox, if there was room, and that's all.
 spec fn is_told(before: Player, text: Str, after: Player) -> Bool {
-  (was, now) = (before.outbox, after.outbox)
   after.name == before.name
     and after.talk == before.talk
-    and if was.is_last {
-      now == was
-    } else if was.text.size + text.size > max_outbox_size {
-      now.is_last and now.text == was.text + "You fell too far behind.\n"
-    } else {
-      not now.is_last and now.text == was.text + text
-    }
+    and after.outbox.mail() == before.outbox.mail().plus(text)
 }
 
 fn Town.player(self, name: Name) -> edit Player {
