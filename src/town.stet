@@ -1,6 +1,6 @@
 // A town is a group of players who play together, and what each of them has yet to be told. Its
 // methods are given the time, so that claims can speak of it.
-part secrets
+part specs/town, secrets
 
 import rate_limit { Bucket, BucketLimit }
 import ./bots { Skill }
@@ -90,135 +90,6 @@ pub type Town {
   // Only `join`, which asks for a key, lets anyone in or takes a district from a stand-in.
   claim every pub method except [join] { @keeps_stand_ins(old self) }
   claim every pub method except [join, leave] { @names() == (old self).names() }
-
-spec fn Town.keeps_stand_ins(self, before: Town) -> Bool {
-  if before.game is some(was) and @game is some(game) {
-    game.players == was.players or every seat, keeper in was.players {
-      keeper is not :stand_in(_) or game.players.get(seat) == keeper
-    }
-  }
-}
-
-spec fn Town.ousts_nobody(self, before: Town) -> Bool {
-  if before.game is some(was) and @game is some(game) {
-    game.players == was.players or every seat, keeper in was.players {
-      game.players.get(seat) == keeper
-        or keeper is :stand_in(_)
-        or (keeper is :person(name) and every player in @players { player.name != name })
-    }
-  }
-}
-
-spec fn Town.places_held(self) -> Int {
-  @roll.size + if @game is some(game) { game.stand_ins() } else { 0 }
-}
-
-spec fn Town.carries_on_game(self, before: Town) -> Bool {
-  if before.game is some(was) {
-    if @game is some(game) {
-      game.keeps_districts(was)
-        and (game.totals == was.totals or (was.is_planning() and not game.is_planning()))
-    } else {
-      before.coming_storm() == 5
-    }
-  }
-}
-
-// The number of the storm that has been forecast and hasn't broken yet.
-spec fn Town.coming_storm(self) -> Int? {
-  if @game is some(game) and game.is_planning() { game.storm } else { none }
-}
-
-spec fn Town.waits_only_for_people(self) -> Bool {
-  if @game is some(game) and game.is_planning() and @players.size > 0 {
-    any player in @players { not game.has_order_from(player.name) }
-  }
-}
-
-spec fn Town.has_paused_by(self, time: MonotonicTime) -> Bool {
-  if @last_break is some(broke) { time >= broke + 10s }
-}
-
-spec fn Town.is_ready_to_start(self, now: MonotonicTime) -> Bool {
-  @game is none and @roll.size >= 3 and @has_paused_by(now)
-}
-
-// If a storm has broken since `before`, that's remembered. If one has been forecast, it's at least
-// 10 seconds since the last one broke.
-spec fn Town.keeps_pause(self, before: Town, now: MonotonicTime) -> Bool {
-  if before.coming_storm() is not none and @coming_storm() is none {
-    @last_break == now
-  } else {
-    @last_break == before.last_break
-      and (@coming_storm() == before.coming_storm() or before.has_paused_by(now))
-  }
-}
-
-// If a storm has been forecast since `before`, its players have just the time to order.
-spec fn Town.allows_time_to_order(self, before: Town, now: MonotonicTime) -> Bool {
-  if before.coming_storm() is none and @coming_storm() is not none {
-    @deadline == now + before.time_to_order
-  }
-}
-
-// If a storm has been forecast since `before`, each player has been told the news and their own
-// briefing, and nothing else, unless they have fallen too far behind.
-spec fn Town.tells_only_briefings(self, before: Town, news: Str, now: MonotonicTime) -> Bool {
-  if before.coming_storm() is none and @coming_storm() is not none {
-    @players.size == before.players.size and every at, was in before.players {
-      outbox = @players[at].outbox
-      @players[at].name == was.name
-        and (outbox.is_last or outbox.text == was.outbox.text + news + @situation(was.name, now))
-    }
-  }
-}
-
-// Everyone has been told who is back, and that person has also been told what `look` would show,
-// unless they have fallen too far behind. They take over a leaver's allowance for talk.
-spec fn Town.tells_of_return(self, before: Town, name: Name, now: MonotonicTime) -> Bool {
-  news = @news_of_return(name, now)
-  @players.size == before.players.size + 1
-    and (every at, was in before.players { is_told(was, news, @players[at]) })
-    and @players[before.players.size].name == name
-    and @players[before.players.size].talk
-      == (before.spare_talk.last() else Bucket.full(talk_limit, now))
-    and @players[before.players.size].outbox.mail()
-      == no_mail().plus(news).plus(@situation(name, now))
-}
-
-// If a storm has broken since `before`, all who are still here had given an order, apart from the
-// one who has just acted.
-spec fn Town.has_waited_for_others(self, before: Town, actor: Name) -> Bool {
-  if before.coming_storm() is not none and @coming_storm() is none {
-    before.game is some(game) and every player in before.players {
-      player.name == actor or game.has_order_from(player.name)
-    }
-  }
-}
-
-spec fn Town.awaits_someone(self) -> Bool {
-  @game is some(game)
-    and game.is_planning()
-    and any player in @players { not game.has_order_from(player.name) }
-}
-
-// A storm is coming, and some other person who is still connected has yet to give an order.
-spec fn Town.awaits_other_than(self, name: Name) -> Bool {
-  @game is some(game)
-    and game.is_planning()
-    and any player in @players { player.name != name and not game.has_order_from(player.name) }
-}
-
-// All that the other players have been told since `before` is plainly the speaker's, unless it's
-// that they have fallen too far behind.
-spec fn Town.tells_others_only_speech(self, before: Town, speaker: Name) -> Bool {
-  @players.size == before.players.size and every at, was in before.players {
-    (earlier, text) = (was.outbox.text, @players[at].outbox.text)
-    was.name == speaker
-      or @players[at].outbox.mail() == was.outbox.mail().cut_off()
-      or (text.starts_with(earlier) and is_speech(text.bytes[earlier.size..], speaker))
-  }
-}
 
 pub table Refusal | advice: Str {
   name_taken      | "That name is taken."
@@ -628,13 +499,6 @@ fn Town.tell_everyone(edit self, text: Str) {
   claim every at, was in old @players { is_told(was, text, @players[at]) }
 
   for edit player in @players { player.outbox.add(text) }
-}
-
-// The text has been added to the player's outbox, if there was room, and that's all.
-spec fn is_told(before: Player, text: Str, after: Player) -> Bool {
-  after.name == before.name
-    and after.talk == before.talk
-    and after.outbox.mail() == before.outbox.mail().plus(text)
 }
 
 fn Town.player(self, name: Name) -> edit Player {
