@@ -6,7 +6,7 @@ import tasks
 import server/listener
 import ./hall { Shared }
 import ./keyring { Keyring }
-import ./talk
+import ./session
 import ./town { Town }
 
 // A key is read out in just one place, which tells it to its owner alone.
@@ -26,10 +26,10 @@ fn main() {
     has_listened = listener.serve(
       address.host,
       address.port,
-      talk.options,
+      session.options,
       port => Console.line("listening on {address.line_with_port(port)}"),
-      connection => talk.handle_connection(edit connection),
-      talk.send_goodbye,
+      connection => session.handle_connection(edit connection),
+      session.send_goodbye,
       background: hall.keep_time,
     )
     if not has_listened { tasks.quit(1) }
