@@ -1,5 +1,6 @@
 // A town is a group of players who play together, and what each of them has yet to be told. Its
 // methods are given the time, so that claims can speak of it.
+part town/roll, town/added_bots, town/coming_back
 part specs/town, secrets
 
 import rate_limit { Bucket, BucketLimit }
@@ -19,10 +20,6 @@ const pause = 10s
 
 // Without this, one player's talk could scroll the drains off the others' screens. It counts lines.
 const talk_limit = BucketLimit { n: 1, per: 2s, burst: 5 }
-
-// Everyone hears of each arrival and departure, so those need a limit too. This one lets a full
-// town gather, and then all reconnect at once.
-const arrival_limit = BucketLimit { n: 1, per: 2s, burst: 2 * max_districts }
 
 type Player { name: Name, talk: Bucket, outbox: Outbox = Outbox {} }
 
@@ -91,15 +88,6 @@ pub type Town {
   claim every pub method except [join] { @keeps_stand_ins(old self) }
   claim every pub method except [join, leave] { @names() == (old self).names() }
 
-pub table Refusal | advice: Str {
-  name_taken      | "That name is taken."
-  town_full       | "That town is full. Try another: join NAME TOWN"
-  game_under_way  | "That town is in the middle of a game. Try another: join NAME TOWN"
-  key_needed      | "To come back, give your key: join NAME TOWN KEY"
-  still_connected | "Your old connection is still open. Try again soon."
-  too_busy        | "Too many have just come and gone. Try again, or another town: join NAME TOWN"
-}
-
 pub fn Town.new(name: Name, time_to_order: Duration, now: MonotonicTime) -> Town {
   claim result.last_break is none and result.game is none
 
@@ -108,138 +96,7 @@ pub fn Town.new(name: Name, time_to_order: Duration, now: MonotonicTime) -> Town
 
 pub fn Town.is_empty(self) -> Bool { @players.is_empty() }
 
-pub fn Town.join(edit self, name: Name, now: MonotonicTime, key: Text? = none) fails Refusal {
-  // Nobody gets into a game without the key that goes with their name.
-  claim if succeeds and old @game is not none { (old @keys).is_key_of(name, key) }
-
-  // Nobody is told that a town is full if it has a bot, or a game in which one may be standing in.
-  claim if fails :town_full {
-    @game is none and @roll.size == 5 and every keeper in @roll { keeper is not :bot(_, _) }
-  }
-
-  // A refusal displaces no bot.
-  claim if fails {
-    @roll == old @roll and @players == old @players and @game == old @game
-  }
-
-  // Whoever joins, those who are here keep their keys, and no deadline moves.
-  claim every player in old @players { @keys.has_same_key(old @keys, player.name) }
-  claim @deadline == old @deadline
-
-  // A refusal over a key, or over an old connection, doesn't even use an arrival.
-  claim if fails :key_needed or fails :still_connected { identical(self, old self) }
-
-  // Nobody gets in under the name of someone who's still connected.
-  claim if succeeds {
-    every player in old @players { player.name != name }
-  }
-
-  // Someone who gets into a game takes over from their own stand-in, and displaces nobody.
-  claim if succeeds and old @game is some(was) {
-    @game is some(game) and game.hands_back(was, name) and @roll == old @roll + [:person(name)]
-  }
-
-  // Only they are shown their briefing.
-  claim if succeeds and old @game is not none { @tells_of_return(old self, name, now) }
-
-  // Only a lack of arrivals keeps out someone who has left, has a stand-in and gives their key.
-  claim if old @game is some(was) and was.players.has(:stand_in(name)) {
-    succeeds
-      or fails :too_busy
-      or not (old @keys).is_key_of(name, key)
-      or any player in old @players { player.name == name }
-  }
-
-  if @game is not none { return @come_back(name, key, now) }
-  if @is_full() and @newest_bot() is none { fail Refusal.town_full }
-  if @is_connected(name) { fail Refusal.name_taken }
-  if @arrivals.try_take(arrival_limit, now) is not :allowed { fail Refusal.too_busy }
-  if @is_full() { @dismiss_newest_bot(now) }
-  @keys.issue(name, present: @names())
-  @admit(name, now)
-  @announce_arrival(name, now)
-  @show_key(name)
-}
-
-// The only way into a game that has begun is in place of one's own stand-in, with one's key.
-fn Town.come_back(edit self, name: Name, key: Text?, now: MonotonicTime) fails Refusal {
-  require not @is_empty()  // A town goes when its last person does.
-  claim if succeeds { @tells_of_return(old self, name, now) }
-
-  has_key = @keys.accepts(name, key)
-  if @is_connected(name) and has_key { fail Refusal.still_connected }
-  if @is_connected(name) or not @running_game().has_stand_in_for(name) {
-    fail Refusal.game_under_way
-  }
-
-  if not has_key { fail Refusal.key_needed }
-  if @arrivals.try_take(arrival_limit, now) is not :allowed { fail Refusal.too_busy }
-  @running_game().hand_back(name)
-  @admit(name, now)
-  @tell_everyone(@news_of_return(name, now))
-  @tell(name, @situation(name, now))
-}
-
-fn Town.news_of_return(self, name: Name, now: MonotonicTime) -> Text {
-  "{name} is back. {@roll_call(now)}\n"
-}
-
 fn Town.is_connected(self, name: Name) -> Bool { @players.any(player => player.name == name) }
-
-fn Town.admit(edit self, name: Name, now: MonotonicTime) {
-  proved require not @is_connected(name) and @places_held() < 5
-
-  talk = @spare_talk.pop() else Bucket.full(talk_limit, now)
-  @players.push(Player { name, talk })
-  @roll.push(:person(name))
-}
-
-fn Town.is_full(self) -> Bool { @roll.size >= max_districts }
-
-fn Town.announce_arrival(edit self, name: Str, now: MonotonicTime) {
-  @tell_everyone("{name} has joined. {@roll_call(now)}\n")
-}
-
-pub fn Town.leave(edit self, name: Name, now: MonotonicTime) {
-  // It lets nobody in, and moves no deadline unless it breaks a storm.
-  claim @players.all(player => (old self).is_connected(player.name))
-  claim @coming_storm() != (old self).coming_storm() or @deadline == old @deadline
-
-  claim @has_waited_for_others(old self, name)
-  claim @keeps_pause(old self, now)
-  claim (@coming_storm() is not none) == (old self).awaits_other_than(name)
-  claim if @coming_storm() is not none {
-    @game is some(game) and old @game is some(was) and game.hands_over(was, name)
-  }
-
-  var news = "{name} has left"
-  if @game is some(game) {
-    news.add(", and a bot takes over {district_name(game.seat(name))}")
-  }
-
-  @give_up_place(name)
-  @tell_everyone("{news}. {@roll_call(now)}\n")
-  @break_storm_if_all_ordered(now)
-}
-
-fn Town.give_up_place(edit self, name: Name) {
-  claim @ousts_nobody(old self) and @carries_on_game(old self)
-  claim @awaits_someone() == (old self).awaits_other_than(name)
-  claim @players == (old @players).filter(player => player.name != name)
-  claim @roll == (old @roll).filter(keeper => not keeper.is_person(name))
-  claim (old @players).find_where(player => player.name == name) is some(at)
-    and @spare_talk == old @spare_talk + [(old @players)[at].talk]
-  claim if old @game is some(was) {
-    @game is some(game) and game.hands_over(was, name)
-  } else {
-    @game is none
-  }
-
-  @spare_talk.push(@player(name).talk)
-  @players.retain(player => player.name != name)
-  @roll.retain(keeper => not keeper.is_person(name))
-  if edit @game is some(game) { game.hand_to_stand_in(name) }
-}
 
 pub fn Town.act(edit self, name: Name, action: Action, now: MonotonicTime) {
   claim @allows_time_to_order(old self, now)
@@ -294,33 +151,6 @@ fn Town.say(edit self, name: Name, message: Str, now: MonotonicTime) {
     :allowed => @tell_everyone(speech.sign(lines, name))
     :wait(_) => @tell(name, "You're talking too fast, so that wasn't sent.\n")
   }
-}
-
-fn Town.add_bot(edit self, name: Name, skill: Skill, now: MonotonicTime) {
-  if @game is not none { return @tell(name, "Wait until this game ends.\n") }
-  if @is_full() { return @tell(name, "The town is full.\n") }
-  if @arrivals.try_take(arrival_limit, now) is not :allowed {
-    return @tell(name, "Too many have just come and gone. Try again soon.\n")
-  }
-
-  bot = Keeper.bot(skill, @roll.count(keeper => keeper is :bot(_, _)) + 1)
-  @roll.push(bot)
-  @announce_arrival(bot.name(), now)
-}
-
-fn Town.remove_bot(edit self, name: Name, now: MonotonicTime) {
-  if @game is not none { return @tell(name, "Wait until this game ends.\n") }
-  if @newest_bot() is none { return @tell(name, "There's no bot to remove.\n") }
-  @dismiss_newest_bot(now)
-}
-
-// Its place in the roll.
-fn Town.newest_bot(self) -> Int? { @roll.find_last_where(keeper => keeper is :bot(_, _)) }
-
-// Only the newest ever leaves, so the others keep their numbers.
-fn Town.dismiss_newest_bot(edit self, now: MonotonicTime) {
-  bot = @roll.remove(@newest_bot() else panic("the town has a bot"))
-  @tell_everyone("{bot.name()} has left. {@roll_call(now)}\n")
 }
 
 fn Town.start(edit self, name: Name, now: MonotonicTime) {
@@ -420,16 +250,6 @@ fn Town.end_game(edit self, now: MonotonicTime) {
 fn Town.look(edit self, name: Name, now: MonotonicTime) {
   @tell(name, @situation(name, now))
   if @game is none { @show_key(name) }
-}
-
-// main.stet claims that nothing else reads a key out.
-fn Town.show_key(edit self, owner: Name) {
-  // It reads only this person's key, and nobody else is told anything.
-  claim before Keyring.reminder(_, whose) { whose == owner }
-  claim @players.size == (old @players).size
-  claim every at, was in old @players { was.name == owner or @players[at] == was }
-
-  @tell(owner, @keys.reminder(owner))
 }
 
 // The state of the town or its game, as this player may see it.
