@@ -12,6 +12,9 @@ fn Town.start(edit self, name: Name, now: MonotonicTime) {
 
   @tell_everyone("{name} has started the game.\n")
   @game = Game(@roll)
+
+  // The first forecast is due now. It replaces this deadline, but the town's claims have to hold at
+  // the call, and one says that a game always has a deadline.
   @deadline = now
   @forecast_storm(now)
 }
