@@ -3,8 +3,21 @@
 import tasks
 import server/scenarios { checkpoint, close, send_sigterm, wait, write_bytes }
 
-fn with_server(scenario: fn()) {
-  scenarios.run(main, settings: ["--listen", "127.0.0.1:8090"], scenario)
+const or_add_bot = "Wait, or type `add bot`.\n"
+const type_start = "Type `start` to play.\n"
+const mid_game = "That town is in the middle of a game. Try another: join NAME TOWN\n"
+const too_busy = "Too many have just come and gone. Try again, or another town: join NAME TOWN\n"
+const give_key = "To come back, give your key: join NAME TOWN KEY\n"
+const still_open = "Your old connection is still open. Try again soon.\n"
+const bob_is_back = "bob is back. In town: ann, cat, bob.\n"
+const bob_has_left = "bob has left, and a bot takes over Birch. In town: ann, cat.\n"
+const too_long_to_say = "That message is too long, so it wasn't sent.\n"
+const key_advice = "To come back if you drop, type: join"
+
+fn with_server(seconds: Int? = none, scenario: fn()) {
+  var settings: List<Text> = ["--listen", "127.0.0.1:8090"]
+  if seconds is some(given) { settings += ["--seconds", "{given}"] }
+  scenarios.run(main, settings: settings.map(it => it[..]), scenario)
 }
 
 // Sends a line, and returns what has arrived for that player.
@@ -20,7 +33,74 @@ fn gather(players: [Str], town: Str = "main") {
   for player in players { _ = receive(player) }
 }
 
-const key_advice = "To come back if you drop, type: join"
+// Starts a game, and returns each player's first briefing.
+fn start_game(players: [Str], town: Str = "main") -> List<Text> {
+  gather(players, town)
+  [send(players[0], "start")] + players[1..].map(player => receive(player))
+}
+
+// The `join` that a player is told to come back with. This works only between games.
+fn way_back(player: Str, town: Str = "main") -> Text {
+  "join {player} {town} {key_in(send(player, "look"))}"
+}
+
+// Ann, Bob and Cat start a game. Returns Bob's way back, and his briefing.
+fn start_with_bob() -> (Text, Text) {
+  gather(["ann", "bob", "cat"])
+  rejoin = way_back("bob")
+  _ = send("ann", "start")
+  _ = receive("cat")
+  (rejoin, receive("bob"))
+}
+
+// Returns with the fifth storm forecast, and no orders given for it.
+fn play_four_storms(players: [Str]) {
+  _ = start_game(players)
+  for _ in 0..4 {
+    for player in players { _ = send(player, "weigh hill") }
+    wait(11s)
+  }
+}
+
+// Ends any connection that the player has, opens a new one and reads its welcome.
+fn reconnect(player: Str) {
+  close(player)
+  _ = receive(player)
+}
+
+// Returns Bob's way back and the first storm's report, in the pause after it. He's a visitor again.
+fn drop_bob_after_storm() -> (Text, Text) {
+  (rejoin, _) = start_with_bob()
+  for player in ["ann", "bob"] { _ = send(player, "weigh hill") }
+  report = send("cat", "weigh hill")
+  reconnect("bob")
+  for player in ["ann", "cat"] { expect receive(player).ends_with(bob_has_left) }
+  (rejoin, report)
+}
+
+// Bob drops and is back at once. Returns what he's told, once the others have heard of it.
+fn drop_and_return(rejoin: Str) -> Text {
+  reconnect("bob")
+  news = send("bob", rejoin)
+  for player in ["ann", "cat"] { expect receive(player).ends_with(bob_has_left + bob_is_back) }
+  news
+}
+
+// Joins the town, sends the lines and quits, without waiting for a reply.
+fn drop_in(connection: Str, lines: Str = "") {
+  _ = write_bytes(connection, "join troublemaker\n{lines}quit\n", 1ms)
+  wait(1ms)
+  close(connection)
+}
+
+// Ann says the message, and she, Bob and Cat each get just these lines of it.
+fn expect_heard(message: Str, lines: [Text]) {
+  heard = lines.map(line => "<ann> {line}\n").join("")
+  expect send("ann", "say {message}") == heard
+  expect receive("bob") == heard and receive("cat") == heard
+}
+
+fn xs(count: Int) -> Text { "x".repeat(count) }
 
 // The key in the line that a player was sent.
 fn key_in(text: Str) -> Text {
@@ -32,6 +112,41 @@ fn key_in(text: Str) -> Text {
 fn masked(text: Str) -> Text { text.replace(key_in(text), "KEY") }
 
 fn key_line(player: Str, town: Str = "main") -> Text { "{key_advice} {player} {town} KEY\n" }
+
+fn forecast_in(briefing: Str) -> Text {
+  briefing.lines().first_where(line => line.starts_with("Your secret forecast"))
+    else panic("a briefing has a forecast")
+}
+
+// A district's row in a report. `flood` is for this storm, and `points` for the game so far.
+data Row { player: Text, order: Text, flood: Int, points: Int }
+
+fn row_of(district: Str, report: Str) -> Row {
+  line = report.lines().first_where(it => it.starts_with(district) and it.contains("+"))
+    else panic("a report has a row for each district")
+  words = line.words().list()
+  [.., flood, points] = words.filter_map(word => word.to_int()) else panic("a row has both")
+  Row { player: words[1], order: words[3..words.size - 2].join(" "), flood, points }
+}
+
+// Who played the district, and what they ordered.
+fn order_of(district: Str, report: Str) -> (Text, Text) {
+  row = row_of(district, report)
+  (row.player, row.order)
+}
+
+// In a town of three, a district can clear or close a main of either of the others.
+fn has_order(district: Str, player: Str, report: Str) -> Bool {
+  others = ["alder", "birch", "cedar"].filter(other => other != district.lower_ascii())
+  mains = others.flat_map(other => ["clear {other}", "close {other}"])
+  (mains + ["clear outfall", "weigh hill", "weigh quay"]).any(order => {
+    order_of(district, report) == (player, order)
+  })
+}
+
+fn has_birch_standing(text: Str, player: Str, points: Int, flooded: Int) -> Bool {
+  text.lines().any(line => line.words().list().join(" ") == "Birch {player} {points} {flooded}")
+}
 
 test "players hear who joins and leaves their own town" with scenarios {
   with_server(() => {
@@ -76,18 +191,11 @@ test "a mistake doesn't cost a player their place" with scenarios {
   })
 }
 
-// Starts a game, and returns each player's first briefing.
-fn start_game(players: [Str], town: Str = "main") -> List<Text> {
-  gather(players, town)
-  [send(players[0], "start")] + players[1..].map(player => receive(player))
-}
-
-test "a game needs three players, and takes nobody once it has started" with scenarios {
+test "a game needs three players, and takes no newcomer once it has started" with scenarios {
   with_server(() => {
     expect send("ann", "start").ends_with("Join a town first: join NAME [TOWN]\n")
     gather(["ann", "bob"])
-    expect send("ann", "start")
-      == "In town: ann, bob. A game needs 1 more. Wait, or type `add bot`.\n"
+    expect send("ann", "start") == "In town: ann, bob. A game needs 1 more. {or_add_bot}"
     expect send("ann", "weigh hill").starts_with("The game hasn't started.")
 
     gather(["cat"])
@@ -113,11 +221,6 @@ test "an order is secret, and can be changed until the storm breaks" with scenar
     report = send("cat", "weigh quay")
     expect report.lines().any(line => line.starts_with("Alder") and line.contains("close cedar"))
   })
-}
-
-fn forecast_in(briefing: Str) -> Text {
-  briefing.lines().first_where(line => line.starts_with("Your secret forecast"))
-    else panic("a briefing has a forecast")
 }
 
 test "players keep their own district, forecast and order after another leaves" with scenarios {
@@ -155,7 +258,7 @@ test "an order may be shortened, and a mistake after it reaches nobody and leave
     expect receive("bob") == ""
 
     _ = send("bob", "weigh hill")
-    expect row_of("Alder", send("cat", "weigh hill")) == ("ann", "clear outfall")
+    expect order_of("Alder", send("cat", "weigh hill")) == ("ann", "clear outfall")
   })
 }
 
@@ -218,15 +321,6 @@ test "a game ends after five storms, and the town can play again" with scenarios
   })
 }
 
-// Returns with the fifth storm forecast, and no orders given for it.
-fn play_four_storms(players: [Str]) {
-  _ = start_game(players)
-  for _ in 0..4 {
-    for player in players { _ = send(player, "weigh hill") }
-    wait(11s)
-  }
-}
-
 test "an order that just misses the last storm isn't taken for the next game" with scenarios {
   with_server(() => {
     players = ["ann", "bob", "cat"]
@@ -284,12 +378,12 @@ test "an order counts for the storm in which the end of its line arrives" with s
     _ = start_game(["ann", "bob", "cat"])
     _ = write_bytes("bob", "weigh hi", 200ms)
     wait(101s)
-    expect row_of("Birch", receive("ann")) == ("bob", "(none)")
+    expect order_of("Birch", receive("ann")) == ("bob", "(none)")
 
     expect send("bob", "ll").contains("Your secret order: weigh hill.")
     _ = send("cat", "weigh quay")
     report = send("ann", "weigh quay")
-    expect report.contains("Storm 2 breaks") and row_of("Birch", report) == ("bob", "weigh hill")
+    expect report.contains("Storm 2 breaks") and order_of("Birch", report) == ("bob", "weigh hill")
   })
 }
 
@@ -310,7 +404,7 @@ test "nothing that a player does puts off the deadline" with scenarios {
 }
 
 test "each town has its own deadline, which --seconds sets" with scenarios {
-  scenarios.run(main, settings: ["--listen", "127.0.0.1:8090", "--seconds", "20"], () => {
+  with_server(seconds: 20, () => {
     _ = start_game(["ann", "bob", "cat"], "early")
     wait(5s)
     _ = start_game(["dan", "eve", "fay"], "late")
@@ -322,8 +416,8 @@ test "each town has its own deadline, which --seconds sets" with scenarios {
 }
 
 test "a briefing ends with the time to order, from 1 second to 600" with scenarios {
-  (seconds, time) = each(("600", "600 seconds"), ("1", "1 second"))
-  scenarios.run(main, settings: ["--listen", "127.0.0.1:8090", "--seconds", seconds], () => {
+  (seconds, time) = each((600, "600 seconds"), (1, "1 second"))
+  with_server(seconds, () => {
     expect start_game(["ann", "bob", "cat"])[0]
       .ends_with("\nThe storm breaks in {time}, or when everyone has given an order.\n")
   })
@@ -372,17 +466,6 @@ test "talk reaches the player's own town, at a limited pace" with scenarios {
     expect send("ann", "say hey\n".repeat(20)).count("too fast") == 15
     expect receive("bob") == "<ann> hey\n".repeat(5)
   })
-}
-
-const too_long_to_say = "That message is too long, so it wasn't sent.\n"
-
-fn xs(count: Int) -> Text { "x".repeat(count) }
-
-// Ann says the message, and she, Bob and Cat each get just these lines of it.
-fn expect_heard(message: Str, lines: [Text]) {
-  heard = lines.map(line => "<ann> {line}\n").join("")
-  expect send("ann", "say {message}") == heard
-  expect receive("bob") == heard and receive("cat") == heard
 }
 
 test "a message that's padded with spaces can't pass for a forecast" with scenarios {
@@ -443,13 +526,6 @@ test "nothing comes between a message's lines when several talk at once" with sc
   })
 }
 
-// Joins the town, sends the lines and quits, without waiting for a reply.
-fn drop_in(connection: Str, lines: Str = "") {
-  _ = write_bytes(connection, "join troublemaker\n{lines}quit\n", 1ms)
-  wait(1ms)
-  close(connection)
-}
-
 test "leaving and joining again doesn't let a player talk any faster" with scenarios {
   with_server(() => {
     gather(["ann"])
@@ -464,7 +540,7 @@ test "someone who keeps joining and leaving can't drive out a slow reader" with 
     for visit in 0..700 { drop_in("visit{visit}") }
     expect not receive("ann").contains("You fell too far behind.")
     expect masked(send("ann", "look"))
-      == "In town: ann. A game needs 2 more. Wait, or type `add bot`.\n" + key_line("ann")
+      == "In town: ann. A game needs 2 more. {or_add_bot}" + key_line("ann")
   })
 }
 
@@ -598,23 +674,6 @@ test "a visitor is told what's wrong with a name, and can quit" with scenarios {
   })
 }
 
-// The player and the order in a district's row of a report.
-fn row_of(district: Str, report: Str) -> (Text, Text) {
-  row = report.lines().first_where(line => line.starts_with(district) and line.contains("+"))
-    else panic("a report has a row for each district")
-  words = row.words().list()
-  (words[1], words[3..words.size - 2].join(" "))
-}
-
-// In a town of three, a district can clear or close a main of either of the others.
-fn has_order(district: Str, player: Str, report: Str) -> Bool {
-  others = ["alder", "birch", "cedar"].filter(other => other != district.lower_ascii())
-  mains = others.flat_map(other => ["clear {other}", "close {other}"])
-  (mains + ["clear outfall", "weigh hill", "weigh quay"]).any(order => {
-    row_of(district, report) == (player, order)
-  })
-}
-
 test "a bot stands in for a dropped connection until the game ends" with scenarios {
   with_server(() => {
     _ = start_game(["ann", "bob", "cat"])
@@ -635,7 +694,7 @@ test "a bot stands in for a dropped connection until the game ends" with scenari
 
     (_, standings) = report.cut_text("=== The sky clears ===")
     expect standings?.contains("\nBirch     bob*  ") == true
-    expect report.ends_with("\nIn town: ann, cat. A game needs 1 more. Wait, or type `add bot`.\n")
+    expect report.ends_with("\nIn town: ann, cat. A game needs 1 more. {or_add_bot}")
   })
 }
 
@@ -649,7 +708,7 @@ test "a stand-in takes the district that its person had, after a bot's" with sce
 
     report = send("ann", "weigh hill")
     expect report.contains("Storm 1 breaks")
-    expect ["Alder", "Birch", "Cedar"].map(district => row_of(district, report).0)
+    expect ["Alder", "Birch", "Cedar"].map(district => row_of(district, report).player)
       == ["ann", "bot-1", "bob*"]
   })
 }
@@ -659,19 +718,17 @@ test "a leaver's order stands, and a bot takes over from one who leaves in a pau
     _ = start_game(["ann", "bob", "cat"])
     _ = send("bob", "weigh quay\nquit")
     _ = send("cat", "weigh hill")
-    expect row_of("Birch", send("ann", "weigh hill")) == ("bob*", "weigh quay")
+    expect order_of("Birch", send("ann", "weigh hill")) == ("bob*", "weigh quay")
 
     _ = send("cat", "quit")
     expect receive("ann") == "cat has left, and a bot takes over Cedar. In town: ann.\n"
     wait(10s)
     report = send("ann", "clear outfall")
-    expect report.contains("Storm 2 breaks") and row_of("Alder", report) == ("ann", "clear outfall")
+    expect report.contains("Storm 2 breaks")
+      and order_of("Alder", report) == ("ann", "clear outfall")
     expect has_order("Birch", "bob*", report) and has_order("Cedar", "cat*", report)
   })
 }
-
-const or_add_bot = "Wait, or type `add bot`.\n"
-const type_start = "Type `start` to play.\n"
 
 test "bots are added at the end of the roll, under names that no person can have" with scenarios {
   with_server(() => {
@@ -756,7 +813,7 @@ test "a storm waits for a quiet person, who gets no stand-in, and not for a bot"
 
     wait(2s)
     report = receive("bob")
-    expect row_of("Birch", report) == ("bob", "(none)") and has_order("Cedar", "bot-1", report)
+    expect order_of("Birch", report) == ("bob", "(none)") and has_order("Cedar", "bot-1", report)
   })
 }
 
@@ -799,61 +856,13 @@ test "two who leave as the third gives an order both get stand-ins, and one stor
   })
 }
 
-const mid_game = "That town is in the middle of a game. Try another: join NAME TOWN\n"
-const too_busy = "Too many have just come and gone. Try again, or another town: join NAME TOWN\n"
-const give_key = "To come back, give your key: join NAME TOWN KEY\n"
-const still_open = "Your old connection is still open. Try again soon.\n"
-const bob_is_back = "bob is back. In town: ann, cat, bob.\n"
-const bob_has_left = "bob has left, and a bot takes over Birch. In town: ann, cat.\n"
-
-// Ends any connection that the player has, opens a new one and reads its welcome.
-fn reconnect(player: Str) {
-  close(player)
-  _ = receive(player)
-}
-
-// The `join` that a player is told to come back with. This works only between games.
-fn way_back(player: Str, town: Str = "main") -> Text {
-  "join {player} {town} {key_in(send(player, "look"))}"
-}
-
-// Ann, Bob and Cat start a game. Returns Bob's way back, and his briefing.
-fn start_with_bob() -> (Text, Text) {
-  gather(["ann", "bob", "cat"])
-  rejoin = way_back("bob")
-  _ = send("ann", "start")
-  _ = receive("cat")
-  (rejoin, receive("bob"))
-}
-
-// Returns Bob's way back and the first storm's report, in the pause after it. He's a visitor again.
-fn drop_bob_after_storm() -> (Text, Text) {
-  (rejoin, _) = start_with_bob()
-  for player in ["ann", "bob"] { _ = send(player, "weigh hill") }
-  report = send("cat", "weigh hill")
-  reconnect("bob")
-  for player in ["ann", "cat"] { expect receive(player).ends_with(bob_has_left) }
-  (rejoin, report)
-}
-
-// Birch's flooding in a storm, and its points so far.
-fn birch_score(report: Str) -> (Int, Int) {
-  row = report.lines().first_where(line => line.starts_with("Birch") and line.contains("+")) else ""
-  [.., flood, points] = row.words().filter_map(word => word.to_int()) else panic("a row has both")
-  (flood, points)
-}
-
-fn has_birch_standing(text: Str, player: Str, points: Int, flooded: Int) -> Bool {
-  text.lines().any(line => line.words().list().join(" ") == "Birch {player} {points} {flooded}")
-}
-
 test "a player who comes back in a pause is shown the standings" with scenarios {
   with_server(() => {
     (rejoin, report) = drop_bob_after_storm()
-    (flooded, points) = birch_score(report)
+    birch = row_of("Birch", report)
     news = send("bob", rejoin.upper_ascii())
     expect news == bob_is_back + send("bob", "look")
-    expect has_birch_standing(news, "bob", points, flooded)
+    expect has_birch_standing(news, "bob", birch.points, birch.flood)
     expect news.ends_with("The next forecast comes in 10 seconds.\n")
     expect receive("ann") == bob_is_back and receive("cat") == bob_is_back
   })
@@ -871,7 +880,7 @@ test "a player who has come back plays the next storm like anyone else" with sce
     waiting = "ann has given an order. Waiting for bob.\n"
     expect send("ann", "weigh hill").ends_with(waiting)
     expect receive("bob").ends_with(waiting) and receive("cat") == waiting
-    expect row_of("Birch", send("bob", "weigh quay")) == ("bob", "weigh quay")
+    expect order_of("Birch", send("bob", "weigh quay")) == ("bob", "weigh quay")
   })
 }
 
@@ -914,7 +923,7 @@ test "only a name that has a stand-in gets into a game" with scenarios {
 test "a district keeps what each stand-in got, and the next game goes by the roll" with scenarios {
   with_server(() => {
     (rejoin, first_report) = drop_bob_after_storm()
-    var flooded = birch_score(first_report).0
+    var flooded = row_of("Birch", first_report).flood
     _ = send("bob", "{rejoin}\nquit")
     for player in ["ann", "cat"] { expect receive(player) == bob_is_back + bob_has_left }
     for _ in 2..=4 {
@@ -922,7 +931,7 @@ test "a district keeps what each stand-in got, and the next game goes by the rol
       _ = send("ann", "weigh hill")
       report = send("cat", "weigh hill")
       expect has_order("Birch", "bob*", report)
-      flooded += birch_score(report).0
+      flooded += row_of("Birch", report).flood
     }
 
     reconnect("bob")
@@ -930,8 +939,8 @@ test "a district keeps what each stand-in got, and the next game goes by the rol
     wait(11s)
     for player in ["ann", "cat"] { _ = send(player, "weigh hill") }
     ending = send("bob", "weigh hill")
-    (flood, points) = birch_score(ending)
-    expect has_birch_standing(ending, "bob", points, flooded + flood)
+    birch = row_of("Birch", ending)
+    expect has_birch_standing(ending, "bob", birch.points, flooded + birch.flood)
     expect not ending.contains("bob*")
     expect ending.ends_with("\nIn town: ann, cat, bob. In 10 seconds, type `start` to play.\n")
 
@@ -980,7 +989,7 @@ test "a player who comes back displaces no bot, and has the same district" with 
     _ = send("ann", "weigh hill")
     report = send("bob", "weigh hill")
     expect forecast_in(report).contains("on Birch Hill")
-    expect row_of("Birch", report).0 == "bob" and row_of("Elder", report).0 == "bot-3"
+    expect row_of("Birch", report).player == "bob" and row_of("Elder", report).player == "bot-3"
   })
 }
 
@@ -1036,7 +1045,7 @@ test "a player who comes back as the last order arrives is waited for, or else m
     news = receive("ann")
     expect news.count(bob_is_back) == 1 and news.count("breaks ===") == 1
     expect if is_in_time {
-      row_of("Birch", news) == ("bob", "weigh quay")
+      order_of("Birch", news) == ("bob", "weigh quay")
     } else {
       has_order("Birch", "bob*", news)
     }
@@ -1075,7 +1084,7 @@ test "a rival can't play a leaver's district" with scenarios {
     _ = receive("rival")
     reply = send("rival", "join bob\nclose alder")
     _ = send("ann", "weigh hill")
-    expect row_of("Birch", send("cat", "weigh hill")) == ("bob*", "clear outfall")
+    expect order_of("Birch", send("cat", "weigh hill")) == ("bob*", "clear outfall")
     expect reply.starts_with(give_key)
   })
 }
@@ -1096,7 +1105,7 @@ test "wrong keys reach nobody and use no arrival, and the right one works in cap
     expect send("bob", rejoin.upper_ascii()).starts_with(bob_is_back)
     expect receive("ann") == bob_is_back and receive("cat") == bob_is_back
     _ = send("ann", "weigh hill")
-    expect row_of("Birch", send("cat", "weigh hill")) == ("bob", "clear outfall")
+    expect order_of("Birch", send("cat", "weigh hill")) == ("bob", "clear outfall")
   })
 }
 
@@ -1174,14 +1183,6 @@ test "rivals who try a leaver's name as he comes back don't keep him out" with s
   })
 }
 
-// Bob drops and is back at once. Returns what he's told, once the others have heard of it.
-fn drop_and_return(rejoin: Str) -> Text {
-  reconnect("bob")
-  news = send("bob", rejoin)
-  for player in ["ann", "cat"] { expect receive(player).ends_with(bob_has_left + bob_is_back) }
-  news
-}
-
 test "a player who comes back before ordering has their forecast, and is waited for"
     with scenarios {
   with_server(() => {
@@ -1198,12 +1199,12 @@ test "a player who comes back before ordering has their forecast, and is waited 
       expect ["ann", "bob", "cat"].all(other => other == player or receive(other) == waiting)
     }
 
-    expect row_of("Birch", send("ann", "weigh hill")) == ("bob", "weigh quay")
+    expect order_of("Birch", send("ann", "weigh hill")) == ("bob", "weigh quay")
   })
 }
 
 test "a player who comes back and gives no order has none, unless they leave again" with scenarios {
-  scenarios.run(main, settings: ["--listen", "127.0.0.1:8090", "--seconds", "5"], () => {
+  with_server(seconds: 5, () => {
     gather(["ann", "bob", "cat"])
     rejoin = way_back("bob")
     deadline = checkpoint().at + 5000
@@ -1222,7 +1223,7 @@ test "a player who comes back and gives no order has none, unless they leave aga
       wait(Duration.from_ms(deadline - 210 - checkpoint().at))
       expect receive("ann") == ""
       wait(100ms)
-      expect row_of("Birch", receive("ann")) == ("bob", "(none)")
+      expect order_of("Birch", receive("ann")) == ("bob", "(none)")
     }
   })
 }
@@ -1258,6 +1259,6 @@ test "a player who comes back after ordering has their forecast and order, which
     if order != "clear outfall" { expect send("bob", order) == "Your secret order: {order}.\n" }
     expect send("ann", "weigh hill")
       == "Your secret order: weigh hill.\nann has given an order. Waiting for cat.\n"
-    expect row_of("Birch", send("cat", "weigh hill")) == ("bob", order)
+    expect order_of("Birch", send("cat", "weigh hill")) == ("bob", order)
   })
 }
