@@ -27,31 +27,34 @@ fn send(player: Str, line: Str) -> Text {
 
 fn receive(player: Str) -> Text { write_bytes(player, "", 200ms).bytes().utf8_lossy() }
 
-// The players join the town, and read all that they're told.
-fn gather(players: [Str], town: Str = "main") {
-  for player in players { _ = send(player, "join {player} {town}") }
+// The players join the town, and read all that they're told. Returns each one's key.
+fn hand_out_keys(players: [Str], town: Str) -> Map<Text, Text> {
+  var keys = Map<Text, Text>()
+  for player in players { keys[player] = key_in(send(player, "join {player} {town}")) }
   for player in players { _ = receive(player) }
+  keys
 }
 
-// Starts a game, and returns each player's first briefing.
-fn start_game(players: [Str], town: Str = "main") -> List<Text> {
-  gather(players, town)
-  [send(players[0], "start")] + players[1..].map(player => receive(player))
+fn gather(players: [Str], town: Str = "main") { _ = hand_out_keys(players, town) }
+
+// How a game began: when, in milliseconds, and with each player's key and first briefing.
+data Start { town: Text, at: Int, keys: Map<Text, Text>, briefings: Map<Text, Text> }
+
+// The `join` that a player was told to come back with.
+fn Start.way_back(self, player: Str) -> Text { "join {player} {@town} {@keys[player]}" }
+
+// The players gather, and the first adds the bots and starts. Everyone reads all that they're told.
+fn start_game(players: [Str], town: Str = "main", bots: Int = 0) -> Start {
+  keys = hand_out_keys(players, town)
+  at = checkpoint().at
+  var briefings = Map<Text, Text>()
+  briefings[players[0]] = send(players[0], "add bot\n".repeat(bots) + "start")
+  for player in players[1..] { briefings[player] = receive(player) }
+  Start { town, at, keys, briefings }
 }
 
-// The `join` that a player is told to come back with. This works only between games.
-fn way_back(player: Str, town: Str = "main") -> Text {
-  "join {player} {town} {key_in(send(player, "look"))}"
-}
-
-// Ann, Bob and Cat start a game. Returns Bob's way back, and his briefing.
-fn start_with_bob() -> (Text, Text) {
-  gather(["ann", "bob", "cat"])
-  rejoin = way_back("bob")
-  _ = send("ann", "start")
-  _ = receive("cat")
-  (rejoin, receive("bob"))
-}
+// The pause has 10 seconds, and the server checks the clock every 250 ms.
+fn wait_for_forecast() { wait(10s + 250ms) }
 
 // Returns with the fifth storm forecast, and no orders given for it.
 fn play_four_storms(players: [Str]) {
@@ -70,7 +73,7 @@ fn reconnect(player: Str) {
 
 // Returns Bob's way back and the first storm's report, in the pause after it. He's a visitor again.
 fn drop_bob_after_storm() -> (Text, Text) {
-  (rejoin, _) = start_with_bob()
+  rejoin = start_game(["ann", "bob", "cat"]).way_back("bob")
   for player in ["ann", "bob"] { _ = send(player, "weigh hill") }
   report = send("cat", "weigh hill")
   reconnect("bob")
@@ -225,15 +228,16 @@ test "an order is secret, and can be changed until the storm breaks" with scenar
 
 test "players keep their own district, forecast and order after another leaves" with scenarios {
   with_server(() => {
-    briefings = start_game(["ann", "bob", "cat", "dan"])
+    game = start_game(["ann", "bob", "cat", "dan"])
     _ = send("bob", "weigh hill")
     _ = send("cat", "clear outfall")
     close("bob")
 
     cats = send("cat", "look")
-    expect forecast_in(cats) == forecast_in(briefings[2]) and cats.contains("> clear outfall")
+    expect forecast_in(cats) == forecast_in(game.briefings["cat"])
+      and cats.contains("> clear outfall")
     dans = send("dan", "look")
-    expect forecast_in(dans) == forecast_in(briefings[3]) and not dans.contains("\n>")
+    expect forecast_in(dans) == forecast_in(game.briefings["dan"]) and not dans.contains("\n>")
 
     wait(101s)
     [report, briefing] = receive("cat").split_text("Storm 2 of 5").list() else panic("one storm")
@@ -244,7 +248,7 @@ test "players keep their own district, forecast and order after another leaves" 
 test "an order may be shortened, and a mistake after it reaches nobody and leaves it standing"
     with scenarios {
   with_server(() => {
-    (bobs_way, _) = start_with_bob()
+    game = start_game(["ann", "bob", "cat"])
     waiting = "ann has given an order. Waiting for bob, cat.\n"
     expect send("ann", "clear out") == "Your secret order: clear outfall.\n{waiting}"
     expect receive("bob") == waiting and receive("cat") == waiting
@@ -254,7 +258,7 @@ test "an order may be shortened, and a mistake after it reaches nobody and leave
     }
 
     expect send("ann", "clear birch quay") == "That isn't a command. Type `help` to see them.\n"
-    expect send("ann", bobs_way) == "You have already joined.\n"
+    expect send("ann", game.way_back("bob")) == "You have already joined.\n"
     expect receive("bob") == ""
 
     _ = send("bob", "weigh hill")
@@ -351,13 +355,14 @@ test "a game that a leaver or the deadline ends has its pause, which goes with t
 
     for player in players[..3] { close(player) }
     if not has_left { close("dan") }
-    expect start_game(["eve", "fay", "gus"])[0].contains("Storm 1 of 5")
+    expect start_game(["eve", "fay", "gus"]).briefings["eve"].contains("Storm 1 of 5")
   })
 }
 
 test "a storm breaks at its deadline, and a late order isn't taken for the next" with scenarios {
   with_server(() => {
-    expect start_game(["ann", "bob", "cat"])[0].contains("The storm breaks in 90 seconds")
+    expect start_game(["ann", "bob", "cat"]).briefings["ann"]
+      .contains("The storm breaks in 90 seconds")
     _ = send("ann", "weigh hill")
     wait(88s)
     expect receive("ann") == ""
@@ -418,7 +423,7 @@ test "each town has its own deadline, which --seconds sets" with scenarios {
 test "a briefing ends with the time to order, from 1 second to 600" with scenarios {
   (seconds, time) = each((600, "600 seconds"), (1, "1 second"))
   with_server(seconds, () => {
-    expect start_game(["ann", "bob", "cat"])[0]
+    expect start_game(["ann", "bob", "cat"]).briefings["ann"]
       .ends_with("\nThe storm breaks in {time}, or when everyone has given an order.\n")
   })
 }
@@ -686,7 +691,7 @@ test "a bot stands in for a dropped connection until the game ends" with scenari
     expect has_order("Birch", "bob*", report)
 
     for _ in 2..=5 {
-      wait(10s)
+      wait_for_forecast()
       expect send("ann", "weigh hill").contains("main to Birch Quay (bob*)")
       report = send("cat", "weigh hill")
       expect has_order("Birch", "bob*", report)
@@ -722,7 +727,7 @@ test "a leaver's order stands, and a bot takes over from one who leaves in a pau
 
     _ = send("cat", "quit")
     expect receive("ann") == "cat has left, and a bot takes over Cedar. In town: ann.\n"
-    wait(10s)
+    wait_for_forecast()
     report = send("ann", "clear outfall")
     expect report.contains("Storm 2 breaks")
       and order_of("Alder", report) == ("ann", "clear outfall")
@@ -803,9 +808,7 @@ test "adding a bot uses one of the town's arrivals" with scenarios {
 
 test "a storm waits for a quiet person, who gets no stand-in, and not for a bot" with scenarios {
   with_server(() => {
-    gather(["ann", "bob"])
-    _ = send("ann", "add bot\nstart")
-    _ = receive("bob")
+    _ = start_game(["ann", "bob"], bots: 1)
     waiting = "ann has given an order. Waiting for bob.\n"
     expect send("ann", "weigh hill") == "Your secret order: weigh hill.\n{waiting}"
     wait(88s)
@@ -887,18 +890,16 @@ test "a player who has come back plays the next storm like anyone else" with sce
 test "two who drop each need their own key, and are listed in the order that they came back"
     with scenarios {
   with_server(() => {
-    gather(["ann", "bob", "cat"])
-    (bobs_way, cats_way) = (way_back("bob"), way_back("cat"))
-    _ = send("ann", "start")
+    game = start_game(["ann", "bob", "cat"])
     for player in ["bob", "cat"] { reconnect(player) }
     _ = receive("visitor")
-    expect send("visitor", cats_way.replace("join cat", "join bob")) == give_key
+    expect send("visitor", "join bob main {game.keys["cat"]}") == give_key
 
-    cats = send("cat", cats_way)
+    cats = send("cat", game.way_back("cat"))
     expect cats.starts_with("cat is back. In town: ann, cat.\n")
     expect forecast_in(cats).contains("on Cedar Hill")
       and cats.contains("main to Birch Quay (bob*)")
-    bobs = send("bob", bobs_way)
+    bobs = send("bob", game.way_back("bob"))
     expect bobs.starts_with(bob_is_back) and forecast_in(bobs).contains("on Birch Hill")
 
     _ = receive("ann")
@@ -973,10 +974,8 @@ test "coming back uses one of the town's arrivals" with scenarios {
 
 test "a player who comes back displaces no bot, and has the same district" with scenarios {
   with_server(() => {
-    gather(["ann", "bob"])
-    rejoin = way_back("bob")
-    _ = send("ann", "add bot\n".repeat(3) + "start\nweigh hill")
-    _ = send("bob", "weigh hill")
+    rejoin = start_game(["ann", "bob"], bots: 3).way_back("bob")
+    for player in ["ann", "bob"] { _ = send(player, "weigh hill") }
     _ = receive("ann")
     _ = send("bob", "quit")
     expect receive("ann")
@@ -1004,10 +1003,8 @@ test "a player who stays away until the game ends joins as a newcomer" with scen
 
 test "a player comes back only to the town that they name, while it has a person" with scenarios {
   with_server(() => {
-    gather(["ann", "bob"], "delft")
-    rejoin = way_back("bob", "delft")
-    _ = send("ann", "add bot\nstart\nweigh hill")
-    _ = send("bob", "weigh hill")
+    rejoin = start_game(["ann", "bob"], "delft", bots: 1).way_back("bob")
+    for player in ["ann", "bob"] { _ = send(player, "weigh hill") }
     reconnect("bob")
     expect send("bob", rejoin.replace("delft", "main")).starts_with("bob has joined. In town: bob.")
     reconnect("bob")
@@ -1032,7 +1029,8 @@ test "of four who come back under one name at once, one gets in" with scenarios 
 test "a player who comes back as the last order arrives is waited for, or else missed the storm"
     with scenarios {
   with_server(() => {
-    (rejoin, briefing) = start_with_bob()
+    game = start_game(["ann", "bob", "cat"])
+    (rejoin, briefing) = (game.way_back("bob"), game.briefings["bob"])
     _ = send("ann", "weigh hill")
     reconnect("bob")
     replies = simulate(only: [], () => tasks.map_index(2, i => {
@@ -1092,9 +1090,8 @@ test "a rival can't play a leaver's district" with scenarios {
 test "wrong keys reach nobody and use no arrival, and the right one works in capitals"
     with scenarios {
   with_server(() => {
-    gather(["ann", "bob", "cat"])
-    (anns_key, rejoin) = (key_in(send("ann", "look")), way_back("bob"))
-    _ = send("ann", "start")
+    game = start_game(["ann", "bob", "cat"])
+    (anns_key, rejoin) = (game.keys["ann"], game.way_back("bob"))
     _ = send("bob", "clear outfall")
     reconnect("bob")
     for player in ["ann", "cat", "visitor"] { _ = receive(player) }
@@ -1111,10 +1108,9 @@ test "wrong keys reach nobody and use no arrival, and the right one works in cap
 
 test "only the right key is told that the old connection is still open" with scenarios {
   with_server(() => {
-    gather(["ann", "bob", "cat"])
-    (anns_key, key) = (key_in(send("ann", "look")), key_in(send("bob", "look")))
-    _ = send("ann", "start")
-    for player in ["bob", "cat", "visitor"] { _ = receive(player) }
+    game = start_game(["ann", "bob", "cat"])
+    (anns_key, key) = (game.keys["ann"], game.keys["bob"])
+    _ = receive("visitor")
     expect send("visitor", "join bob main {key}") == still_open
     for line in ["join bob", "join bob main {anns_key}", "join dan main {key}"] {
       expect send("visitor", line) == mid_game
@@ -1186,7 +1182,8 @@ test "rivals who try a leaver's name as he comes back don't keep him out" with s
 test "a player who comes back before ordering has their forecast, and is waited for"
     with scenarios {
   with_server(() => {
-    (rejoin, briefing) = start_with_bob()
+    game = start_game(["ann", "bob", "cat"])
+    (rejoin, briefing) = (game.way_back("bob"), game.briefings["bob"])
     news = drop_and_return(rejoin)
     expect news.contains(forecast_in(briefing)) and not news.contains("\n>")
 
@@ -1205,10 +1202,8 @@ test "a player who comes back before ordering has their forecast, and is waited 
 
 test "a player who comes back and gives no order has none, unless they leave again" with scenarios {
   with_server(seconds: 5, () => {
-    gather(["ann", "bob", "cat"])
-    rejoin = way_back("bob")
-    deadline = checkpoint().at + 5000
-    _ = send("ann", "start")
+    game = start_game(["ann", "bob", "cat"])
+    (rejoin, deadline) = (game.way_back("bob"), game.at + 5000)
     reconnect("bob")
     wait(2s)
     expect send("bob", rejoin).contains("The storm breaks in 3 seconds")
@@ -1247,7 +1242,8 @@ test "a player who drops in a pause and comes back in the next storm can play it
 test "a player who comes back after ordering has their forecast and order, which stands"
     with scenarios {
   with_server(() => {
-    (rejoin, briefing) = start_with_bob()
+    game = start_game(["ann", "bob", "cat"])
+    (rejoin, briefing) = (game.way_back("bob"), game.briefings["bob"])
     _ = send("bob", "clear outfall")
     for _ in 0..each(1, 2) {
       news = drop_and_return(rejoin)
