@@ -3,7 +3,7 @@
 import tasks
 import server/scenarios { checkpoint, close, send_sigterm, wait, write_bytes }
 
-const or_add_bot = "Wait, or type `add bot`.\n"
+pub const or_add_bot = "Wait, or type `add bot`.\n"
 const type_start = "Type `start` to play.\n"
 const mid_game = "That town is in the middle of a game. Try another: join NAME TOWN\n"
 const too_busy = "Too many have just come and gone. Try again, or another town: join NAME TOWN\n"
@@ -11,21 +11,21 @@ const give_key = "To come back, give your key: join NAME TOWN KEY\n"
 const still_open = "Your old connection is still open. Try again soon.\n"
 const bob_is_back = "bob is back. In town: ann, cat, bob.\n"
 const bob_has_left = "bob has left, and a bot takes over Birch. In town: ann, cat.\n"
-const too_long_to_say = "That message is too long, so it wasn't sent.\n"
+pub const too_long_to_say = "That message is too long, so it wasn't sent.\n"
 const key_advice = "To come back if you drop, type: join"
 
-fn with_server(seconds: Int? = none, scenario: fn()) {
+pub fn with_server(seconds: Int? = none, scenario: fn()) {
   var settings: List<Text> = ["--listen", "127.0.0.1:8090"]
   if seconds is some(given) { settings += ["--seconds", "{given}"] }
   scenarios.run(main, settings: settings.map(it => it[..]), scenario)
 }
 
 // Sends a line, and returns what has arrived for that player.
-fn send(player: Str, line: Str) -> Text {
+pub fn send(player: Str, line: Str) -> Text {
   write_bytes(player, "{line}\n", 200ms).bytes().utf8_lossy()
 }
 
-fn receive(player: Str) -> Text { write_bytes(player, "", 200ms).bytes().utf8_lossy() }
+pub fn receive(player: Str) -> Text { write_bytes(player, "", 200ms).bytes().utf8_lossy() }
 
 // The players join the town, and read all that they're told. Returns each one's key.
 fn hand_out_keys(players: [Str], town: Str) -> Map<Text, Text> {
@@ -35,16 +35,16 @@ fn hand_out_keys(players: [Str], town: Str) -> Map<Text, Text> {
   keys
 }
 
-fn gather(players: [Str], town: Str = "main") { _ = hand_out_keys(players, town) }
+pub fn gather(players: [Str], town: Str = "main") { _ = hand_out_keys(players, town) }
 
 // How a game began: when, in milliseconds, and with each player's key and first briefing.
-data Start { town: Text, at: Int, keys: Map<Text, Text>, briefings: Map<Text, Text> }
+pub data Start { town: Text, at: Int, keys: Map<Text, Text>, briefings: Map<Text, Text> }
 
 // The `join` that a player was told to come back with.
-fn Start.way_back(self, player: Str) -> Text { "join {player} {@town} {@keys[player]}" }
+pub fn Start.way_back(self, player: Str) -> Text { "join {player} {@town} {@keys[player]}" }
 
 // The players gather, and the first adds the bots and starts. Everyone reads all that they're told.
-fn start_game(players: [Str], town: Str = "main", bots: Int = 0) -> Start {
+pub fn start_game(players: [Str], town: Str = "main", bots: Int = 0) -> Start {
   keys = hand_out_keys(players, town)
   at = checkpoint().at
   var briefings = Map<Text, Text>()
@@ -90,7 +90,7 @@ fn drop_and_return(rejoin: Str) -> Text {
 }
 
 // Joins the town, sends the lines and quits, without waiting for a reply.
-fn drop_in(connection: Str, lines: Str = "") {
+pub fn drop_in(connection: Str, lines: Str = "") {
   _ = write_bytes(connection, "join troublemaker\n{lines}quit\n", 1ms)
   wait(1ms)
   close(connection)
@@ -112,9 +112,9 @@ fn key_in(text: Str) -> Text {
 }
 
 // A key can't be predicted, so this puts KEY in its place, to compare with `key_line`.
-fn masked(text: Str) -> Text { text.replace(key_in(text), "KEY") }
+pub fn masked(text: Str) -> Text { text.replace(key_in(text), "KEY") }
 
-fn key_line(player: Str, town: Str = "main") -> Text { "{key_advice} {player} {town} KEY\n" }
+pub fn key_line(player: Str, town: Str = "main") -> Text { "{key_advice} {player} {town} KEY\n" }
 
 fn forecast_in(briefing: Str) -> Text {
   briefing.lines().first_where(line => line.starts_with("Your secret forecast"))
@@ -122,7 +122,7 @@ fn forecast_in(briefing: Str) -> Text {
 }
 
 // A district's row in a report. `flood` is for this storm, and `points` for the game so far.
-data Row { player: Text, order: Text, flood: Int, points: Int }
+pub data Row { player: Text, order: Text, flood: Int, points: Int }
 
 fn row_of(district: Str, report: Str) -> Row {
   line = report.lines().first_where(it => it.starts_with(district) and it.contains("+"))
@@ -149,63 +149,6 @@ fn has_order(district: Str, player: Str, report: Str) -> Bool {
 
 fn has_birch_standing(text: Str, player: Str, points: Int, flooded: Int) -> Bool {
   text.lines().any(line => line.words().list().join(" ") == "Birch {player} {points} {flooded}")
-}
-
-test "players hear who joins and leaves their own town" with scenarios {
-  with_server(() => {
-    expect receive("ann").contains("Dancing Manhole Covers")
-    expect send("ann", "join Ann").starts_with("ann has joined. In town: ann.")
-    gather(["bob"])
-    gather(["cat"], "elsewhere")
-    expect receive("ann").starts_with("bob has joined. In town: ann, bob.")
-
-    expect send("bob", "quit") == "Goodbye.\n"
-    close("bob")
-    expect receive("ann").starts_with("bob has left. In town: ann.")
-    expect receive("cat") == ""
-  })
-}
-
-test "a name is taken until its connection ends" with scenarios {
-  with_server(() => {
-    gather(["ann"])
-    expect send("other", "join ann").ends_with("That name is taken.\n")
-    close("ann")
-    _ = receive("other")
-    expect send("other", "join ann").starts_with("ann has joined. In town: ann.")
-  })
-}
-
-test "of seven who join at once, five get in" with scenarios {
-  with_server(() => {
-    replies = simulate(only: [], () => tasks.map_index(7, i => send("p{i}", "join p{i}")))
-    expect replies.count(reply => reply.contains("has joined")) == 5
-    expect replies.count(reply => reply.contains("That town is full")) == 2
-  })
-}
-
-test "a mistake doesn't cost a player their place" with scenarios {
-  with_server(() => {
-    gather(["ann"])
-    expect send("ann", "dance").starts_with("That isn't a command.")
-    expect send("ann", "x".repeat(5000)) == "That line is too long.\n"
-    expect send("ann", "") == ""
-    expect send("ann", "join bob") == "You have already joined.\n"
-  })
-}
-
-test "a game needs three players, and takes no newcomer once it has started" with scenarios {
-  with_server(() => {
-    expect send("ann", "start").ends_with("Join a town first: join NAME [TOWN]\n")
-    gather(["ann", "bob"])
-    expect send("ann", "start") == "In town: ann, bob. A game needs 1 more. {or_add_bot}"
-    expect send("ann", "weigh hill").starts_with("The game hasn't started.")
-
-    gather(["cat"])
-    expect send("cat", "start").contains("on Cedar Quay. Choose one order")
-    expect send("cat", "start") == "The game has already started.\n"
-    expect send("dan", "join dan").contains("in the middle of a game")
-  })
 }
 
 test "an order is secret, and can be changed until the storm breaks" with scenarios {
@@ -449,16 +392,6 @@ test "a town that everyone leaves in mid-game is free again" with scenarios {
   })
 }
 
-test "help and the rules are there before and after joining" with scenarios {
-  with_server(() => {
-    expect send("ann", "rules").contains("A cover holds as many units as it weighs.")
-    expect send("ann", "help").starts_with("join NAME [TOWN]")
-    gather(["ann"])
-    expect send("ann", "rules").contains("A cover holds as many units as it weighs.")
-    expect send("ann", "help").starts_with("join NAME [TOWN]")
-  })
-}
-
 test "talk reaches the player's own town, at a limited pace" with scenarios {
   with_server(() => {
     gather(["ann", "bob"])
@@ -536,146 +469,6 @@ test "leaving and joining again doesn't let a player talk any faster" with scena
     gather(["ann"])
     for visit in 0..4 { drop_in("visit{visit}", "say hey\n".repeat(5)) }
     expect receive("ann").count("<troublemaker> hey") == 5
-  })
-}
-
-test "someone who keeps joining and leaving can't drive out a slow reader" with scenarios {
-  with_server(() => {
-    gather(["ann"])
-    for visit in 0..700 { drop_in("visit{visit}") }
-    expect not receive("ann").contains("You fell too far behind.")
-    expect masked(send("ann", "look"))
-      == "In town: ann. A game needs 2 more. {or_add_bot}" + key_line("ann")
-  })
-}
-
-test "a full town can all reconnect at once, and a refusal uses up no arrival" with scenarios {
-  with_server(() => {
-    players = ["ann", "bob", "cat", "dan", "eve"]
-    for player in players { _ = write_bytes(player, "join {player}\n", 1ms) }
-    _ = write_bytes("fay", "join fay\n".repeat(20), 1ms)
-    for player in players {
-      close(player)
-      wait(1ms)
-      _ = write_bytes(player, "join {player}\n", 1ms)
-    }
-
-    expect send("eve", "look").starts_with("In town: ann, bob, cat, dan, eve.")
-    close("eve")
-    expect receive("fay").count("That town is full") == 20
-    expect send("fay", "join fay").starts_with("Too many have just come and gone.")
-    wait(2s)
-    expect send("fay", "join fay").starts_with("fay has joined.")
-  })
-}
-
-test "a player who stops reading doesn't hold up the others" with scenarios {
-  with_server(() => {
-    _ = start_game(["ann", "bob", "cat"])
-    _ = write_bytes("cat", "rules\n".repeat(500), 0s)
-    _ = send("ann", "weigh hill")
-    expect send("bob", "weigh hill").contains("Your secret order")
-    wait(91s)
-    expect receive("bob").contains("Storm 1 breaks")
-  })
-}
-
-test "a shutdown doesn't wait for an idle player" with scenarios {
-  with_server(() => {
-    gather(["ann"])
-    since = checkpoint()
-    send_sigterm()
-    expect since.exit_codes() == [0]
-    expect checkpoint().at - since.at < 1000
-    expect receive("ann") == "The server is shutting down.\n"
-  })
-}
-
-test "a line may have 400 bytes, and a longer one ends a visitor's connection" with scenarios {
-  with_server(() => {
-    gather(["ann"])
-    expect send("ann", "say ".pad_end(400, 'x')) == too_long_to_say
-    expect send("ann", "say".pad_end(399) + "x") == "<ann> x\n"
-    expect send("ann", "say ".pad_end(401, 'x')) == "That line is too long.\n"
-
-    _ = receive("bob")
-    expect send("bob", "x".repeat(400)).starts_with("That isn't a command.")
-    reply = write_bytes("bob", "x".repeat(401) + "\n", 200ms)
-    expect reply.bytes().utf8_lossy() == "That line is too long.\n" and reply.is_closed()
-  })
-}
-
-test "a player partway through a line that's too long still gets their forecast" with scenarios {
-  with_server(() => {
-    gather(["ann", "bob", "cat"])
-    _ = write_bytes("ann", "say ".pad_end(401, 'x') + "x", 200ms)
-    _ = send("bob", "start")
-    expect receive("ann").contains("Your secret forecast")
-  })
-}
-
-test "news arrives wherever a line is split, and the line is answered once" with scenarios {
-  size = each(20, 399, 400, 401, 402, 800, 801, 810, 1200, 9000)
-  padding = each<u8>('x', ' ')
-  line = "say ".pad_end(size - 4, padding) + "quit" + each("\n", "\r\n")
-  split = min(each(1, 400, 401, 402, 803, size - 4, size, size + 1), line.size - 1)
-  with_server(() => {
-    gather(["ann", "bob"])
-    expect write_bytes("ann", line[..split], 200ms).bytes().is_empty()
-    _ = send("bob", "say hello")
-    expect receive("ann") == "<bob> hello\n"
-
-    message = line[4..size].trim()
-    answer = if size > 400 {
-      "That line is too long.\n"
-    } else if message.size > 320 {
-      too_long_to_say
-    } else {
-      "<ann> {message}\n"
-    }
-
-    expect masked(send("ann", line[split..] + "look"))
-      == "{answer}In town: ann, bob. A game needs 1 more. {or_add_bot}" + key_line("ann")
-  })
-}
-
-test "a quiet visitor has 10 minutes" with scenarios {
-  with_server(() => {
-    _ = receive("ann")
-    wait(9m + 55s)
-    expect receive("ann") == ""
-    wait(10s)
-    expect receive("ann") == "You were quiet for too long.\n"
-  })
-}
-
-test "a quiet player has 2 hours, however much news they get" with scenarios {
-  with_server(() => {
-    gather(["ann", "bob"])
-    wait(1h)
-    _ = send("bob", "say anyone there?")
-    wait(59m)
-    expect receive("ann") == "<bob> anyone there?\n"
-    wait(2m)
-    expect receive("ann") == "You were quiet for too long.\n"
-    expect receive("bob").starts_with("ann has left.")
-  })
-}
-
-test "a player who stops reading loses their place" with scenarios {
-  with_server(() => {
-    gather(["ann", "bob"])
-    _ = write_bytes("bob", "rules\n".repeat(500), 0s)
-    wait(2m)
-    expect receive("ann").starts_with("bob has left.")
-  })
-}
-
-test "a visitor is told what's wrong with a name, and can quit" with scenarios {
-  with_server(() => {
-    _ = receive("ann")
-    expect send("ann", "\njoin a_b") == "A name is 1 to 12 letters or digits.\n"
-    expect send("ann", "quit") == "Goodbye.\n"
   })
 }
 
