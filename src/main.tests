@@ -56,15 +56,6 @@ pub fn start_game(players: [Str], town: Str = "main", bots: Int = 0) -> Start {
 // The pause has 10 seconds, and the server checks the clock every 250 ms.
 fn wait_for_forecast() { wait(10s + 250ms) }
 
-// Returns with the fifth storm forecast, and no orders given for it.
-fn play_four_storms(players: [Str]) {
-  _ = start_game(players)
-  for _ in 0..4 {
-    for player in players { _ = send(player, "weigh hill") }
-    wait(11s)
-  }
-}
-
 // Ends any connection that the player has, opens a new one and reads its welcome.
 fn reconnect(player: Str) {
   close(player)
@@ -133,7 +124,7 @@ fn row_of(district: Str, report: Str) -> Row {
 }
 
 // Who played the district, and what they ordered.
-fn order_of(district: Str, report: Str) -> (Text, Text) {
+pub fn order_of(district: Str, report: Str) -> (Text, Text) {
   row = row_of(district, report)
   (row.player, row.order)
 }
@@ -149,24 +140,6 @@ fn has_order(district: Str, player: Str, report: Str) -> Bool {
 
 fn has_birch_standing(text: Str, player: Str, points: Int, flooded: Int) -> Bool {
   text.lines().any(line => line.words().list().join(" ") == "Birch {player} {points} {flooded}")
-}
-
-test "an order is secret, and can be changed until the storm breaks" with scenarios {
-  with_server(() => {
-    _ = start_game(["ann", "bob", "cat"])
-    before = send("bob", "look")
-    expect send("ann", "clear alder").starts_with("That isn't one of your orders.")
-    expect send("ann", "clear b").starts_with("Your secret order: clear birch.\n")
-    expect send("ann", "close cedar") == "Your secret order: close cedar.\n"
-    expect send("ann", "look").contains("> close cedar")
-
-    expect receive("bob") == "ann has given an order. Waiting for bob, cat.\n"
-    expect send("bob", "look").lines().first_items(21) == before.lines().first_items(21)
-
-    _ = send("bob", "weigh hill")
-    report = send("cat", "weigh quay")
-    expect report.lines().any(line => line.starts_with("Alder") and line.contains("close cedar"))
-  })
 }
 
 test "players keep their own district, forecast and order after another leaves" with scenarios {
@@ -188,58 +161,6 @@ test "players keep their own district, forecast and order after another leaves" 
   })
 }
 
-test "an order may be shortened, and a mistake after it reaches nobody and leaves it standing"
-    with scenarios {
-  with_server(() => {
-    game = start_game(["ann", "bob", "cat"])
-    waiting = "ann has given an order. Waiting for bob, cat.\n"
-    expect send("ann", "clear out") == "Your secret order: clear outfall.\n{waiting}"
-    expect receive("bob") == waiting and receive("cat") == waiting
-
-    for line in ["clear outfalls", "weigh birch"] {
-      expect send("ann", line) == "That isn't one of your orders. Type `look` to see them.\n"
-    }
-
-    expect send("ann", "clear birch quay") == "That isn't a command. Type `help` to see them.\n"
-    expect send("ann", game.way_back("bob")) == "You have already joined.\n"
-    expect receive("bob") == ""
-
-    _ = send("bob", "weigh hill")
-    expect order_of("Alder", send("cat", "weigh hill")) == ("ann", "clear outfall")
-  })
-}
-
-test "between storms a player can talk, but can't order, start or add a bot" with scenarios {
-  with_server(() => {
-    players = ["ann", "bob", "cat"]
-    _ = start_game(players)
-    for player in players { _ = send(player, "weigh hill") }
-    for player in players { _ = receive(player) }
-
-    expect send("ann", "clear nowhere")
-      == "Too late: that storm has broken. Wait for the next forecast.\n"
-    expect send("ann", "start") == "The game has already started.\n"
-    expect send("ann", "add bot") == "Wait until this game ends.\n"
-    _ = send("ann", "say good storm")
-    for player in ["bob", "cat"] { expect receive(player) == "<ann> good storm\n" }
-  })
-}
-
-test "orders that arrive at once break the storm once" with scenarios {
-  with_server(() => {
-    players = ["ann", "bob", "cat", "dan"]
-    _ = start_game(players)
-    replies = simulate(only: [], () => {
-      tasks.map(players, player => send(player, "clear outfall") + receive(player))
-    })
-
-    for reply in replies {
-      expect reply.count("breaks ===") == 1
-      expect reply.lines().count(line => line.contains("+") and line.contains("clear outfall")) == 4
-    }
-  })
-}
-
 test "a storm doesn't wait for a player who has left" with scenarios {
   with_server(() => {
     _ = start_game(["ann", "bob", "cat"])
@@ -247,138 +168,6 @@ test "a storm doesn't wait for a player who has left" with scenarios {
     expect not send("bob", "weigh hill").contains("breaks")
     close("cat")
     expect receive("bob").contains("Storm 1 breaks")
-  })
-}
-
-test "a game ends after five storms, and the town can play again" with scenarios {
-  with_server(() => {
-    players = ["ann", "bob", "cat", "dan", "eve"].first_items(each(3, 4, 5))
-    _ = start_game(players)
-    for storm in 1..=5 {
-      for player in players[1..] { _ = send(player, "weigh quay") }
-      _ = receive("ann")
-      report = send("ann", "clear outfall")
-      expect report.contains("Storm {storm} breaks")
-      expect report.contains("The game goes to") == (storm == 5)
-      expect report.lines().all(line => line.size <= 80)
-      wait(11s)
-    }
-
-    expect send("ann", "start").contains("Storm 1 of 5")
-  })
-}
-
-test "an order that just misses the last storm isn't taken for the next game" with scenarios {
-  with_server(() => {
-    players = ["ann", "bob", "cat"]
-    play_four_storms(players)
-    for player in players { _ = send(player, "weigh hill") }
-    expect receive("bob").contains("The game goes to")
-    _ = send("cat", "start")
-    expect send("bob", "clear outfall").starts_with("The game hasn't started.")
-
-    wait(10s)
-    expect receive("bob") == ""
-    _ = send("cat", "start")
-    briefing = receive("bob")
-    expect briefing.contains("Storm 1 of 5") and not briefing.contains("\n>")
-  })
-}
-
-test "a game that a leaver or the deadline ends has its pause, which goes with the town"
-    with scenarios {
-  with_server(() => {
-    players = ["ann", "bob", "cat", "dan"]
-    play_four_storms(players)
-    for player in players[..3] { _ = send(player, "weigh hill") }
-    has_left = each(false, true)
-    if has_left { close("dan") } else { wait(90s) }
-    expect receive("ann").ends_with(". In 10 seconds, type `start` to play.\n")
-    expect send("ann", "start").ends_with("seconds, type `start` to play.\n")
-
-    for player in players[..3] { close(player) }
-    if not has_left { close("dan") }
-    expect start_game(["eve", "fay", "gus"]).briefings["eve"].contains("Storm 1 of 5")
-  })
-}
-
-test "a storm breaks at its deadline, and a late order isn't taken for the next" with scenarios {
-  with_server(() => {
-    expect start_game(["ann", "bob", "cat"]).briefings["ann"]
-      .contains("The storm breaks in 90 seconds")
-    _ = send("ann", "weigh hill")
-    wait(88s)
-    expect receive("ann") == ""
-
-    wait(2s)
-    report = receive("ann")
-    expect report.contains("weigh hill") and report.count("(none)") == 2
-    expect send("bob", "weigh quay").ends_with("Wait for the next forecast.\n")
-
-    wait(10s)
-    briefing = receive("bob")
-    expect briefing.contains("Storm 2 of 5") and not briefing.contains("\n>")
-  })
-}
-
-test "an order counts for the storm in which the end of its line arrives" with scenarios {
-  with_server(() => {
-    _ = start_game(["ann", "bob", "cat"])
-    _ = write_bytes("bob", "weigh hi", 200ms)
-    wait(101s)
-    expect order_of("Birch", receive("ann")) == ("bob", "(none)")
-
-    expect send("bob", "ll").contains("Your secret order: weigh hill.")
-    _ = send("cat", "weigh quay")
-    report = send("ann", "weigh quay")
-    expect report.contains("Storm 2 breaks") and order_of("Birch", report) == ("bob", "weigh hill")
-  })
-}
-
-test "nothing that a player does puts off the deadline" with scenarios {
-  with_server(() => {
-    _ = start_game(["ann", "bob", "cat", "dan"])
-    wait(60s)
-    for line in each(["weigh hill"], ["weigh hill", "clear b"], ["look", "say wait", "start"]) {
-      _ = send("bob", line)
-    }
-
-    if each(false, true) { close("dan") }
-    wait(28s)
-    expect not receive("ann").contains("breaks")
-    wait(2s)
-    expect receive("ann").contains("Storm 1 breaks")
-  })
-}
-
-test "each town has its own deadline, which --seconds sets" with scenarios {
-  with_server(seconds: 20, () => {
-    _ = start_game(["ann", "bob", "cat"], "early")
-    wait(5s)
-    _ = start_game(["dan", "eve", "fay"], "late")
-    wait(15s)
-    expect receive("ann").contains("Storm 1 breaks") and receive("dan") == ""
-    wait(5s)
-    expect receive("dan").contains("Storm 1 breaks")
-  })
-}
-
-test "a briefing ends with the time to order, from 1 second to 600" with scenarios {
-  (seconds, time) = each((600, "600 seconds"), (1, "1 second"))
-  with_server(seconds, () => {
-    expect start_game(["ann", "bob", "cat"]).briefings["ann"]
-      .ends_with("\nThe storm breaks in {time}, or when everyone has given an order.\n")
-  })
-}
-
-test "a game runs to its end with nobody giving orders" with scenarios {
-  with_server(() => {
-    _ = start_game(["ann", "bob", "cat"])
-    close("bob")
-    wait(9m)
-    news = receive("ann")
-    expect news.count("breaks ===") == 5 and news.contains("The game goes to")
-    expect send("dan", "join dan").contains("In town: ann, cat, dan.")
   })
 }
 
