@@ -4,7 +4,7 @@ import tasks
 import server/scenarios { checkpoint, close, send_sigterm, wait, write_bytes }
 
 pub const or_add_bot = "Wait, or type `add bot`.\n"
-const type_start = "Type `start` to play.\n"
+pub const type_start = "Type `start` to play.\n"
 const mid_game = "That town is in the middle of a game. Try another: join NAME TOWN\n"
 const too_busy = "Too many have just come and gone. Try again, or another town: join NAME TOWN\n"
 const give_key = "To come back, give your key: join NAME TOWN KEY\n"
@@ -87,15 +87,6 @@ pub fn drop_in(connection: Str, lines: Str = "") {
   close(connection)
 }
 
-// Ann says the message, and she, Bob and Cat each get just these lines of it.
-fn expect_heard(message: Str, lines: [Text]) {
-  heard = lines.map(line => "<ann> {line}\n").join("")
-  expect send("ann", "say {message}") == heard
-  expect receive("bob") == heard and receive("cat") == heard
-}
-
-fn xs(count: Int) -> Text { "x".repeat(count) }
-
 // The key in the line that a player was sent.
 fn key_in(text: Str) -> Text {
   line = text.lines().first_where(it => it.starts_with(key_advice)) else panic("no key was sent")
@@ -107,7 +98,7 @@ pub fn masked(text: Str) -> Text { text.replace(key_in(text), "KEY") }
 
 pub fn key_line(player: Str, town: Str = "main") -> Text { "{key_advice} {player} {town} KEY\n" }
 
-fn forecast_in(briefing: Str) -> Text {
+pub fn forecast_in(briefing: Str) -> Text {
   briefing.lines().first_where(line => line.starts_with("Your secret forecast"))
     else panic("a briefing has a forecast")
 }
@@ -130,7 +121,7 @@ pub fn order_of(district: Str, report: Str) -> (Text, Text) {
 }
 
 // In a town of three, a district can clear or close a main of either of the others.
-fn has_order(district: Str, player: Str, report: Str) -> Bool {
+pub fn has_order(district: Str, player: Str, report: Str) -> Bool {
   others = ["alder", "birch", "cedar"].filter(other => other != district.lower_ascii())
   mains = others.flat_map(other => ["clear {other}", "close {other}"])
   (mains + ["clear outfall", "weigh hill", "weigh quay"]).any(order => {
@@ -178,86 +169,6 @@ test "a town that everyone leaves in mid-game is free again" with scenarios {
     for player in players { close(player) }
     wait(1s)
     expect send("dan", "join dan").contains("In town: dan. A game needs 2 more.")
-  })
-}
-
-test "talk reaches the player's own town, at a limited pace" with scenarios {
-  with_server(() => {
-    gather(["ann", "bob"])
-    gather(["cat"], "elsewhere")
-    expect send("ann", "say I'm Dry!") == "<ann> I'm Dry!\n"
-    expect receive("bob") == "<ann> I'm Dry!\n"
-    expect receive("cat") == ""
-
-    wait(10s)
-    expect send("ann", "say hey\n".repeat(20)).count("too fast") == 15
-    expect receive("bob") == "<ann> hey\n".repeat(5)
-  })
-}
-
-test "a message that's padded with spaces can't pass for a forecast" with scenarios {
-  with_server(() => {
-    gather(["ann", "bob", "cat"])
-    forged = "Your secret forecast: 7 units on Cedar Hill, 11 on Cedar Quay. Choose one order:"
-    expect_heard("hm" + " ".repeat(72) + forged, [
-      "hm Your secret forecast: 7 units on Cedar Hill, 11 on Cedar",
-      "Quay. Choose one order:",
-    ])
-  })
-}
-
-test "a word of over 64 bytes begins a new line, and is cut between characters" with scenarios {
-  with_server(() => {
-    gather(["ann", "bob", "cat"])
-    expect_heard(xs(64), [xs(64)])
-    expect_heard("hi {xs(65)} yo", ["hi", xs(64), "x yo"])
-    wait(10s)
-    expect_heard("雨".repeat(22), ["雨".repeat(21), "雨"])
-  })
-}
-
-test "a message of over five lines is refused, whatever is left of the allowance" with scenarios {
-  with_server(() => {
-    gather(["ann", "bob", "cat"])
-    expect send("ann", "say {xs(321)}") == too_long_to_say
-    expect_heard(xs(320), List.filled(5, xs(64)))
-    expect send("ann", "say {xs(321)}") == too_long_to_say
-    expect receive("bob") == "" and receive("cat") == ""
-  })
-}
-
-test "a message is sent only if the allowance covers all its lines" with scenarios {
-  with_server(() => {
-    gather(["ann", "bob", "cat"])
-    too_fast = "You're talking too fast, so that wasn't sent.\n"
-    said = "<ann> hi\n".repeat(3)
-    both_lines = "<ann> {xs(64)}\n<ann> x\n"
-    expect send("ann", "say hi\n".repeat(3) + "say {xs(129)}") == said + too_fast
-    expect send("ann", "say {xs(65)}") == both_lines
-    expect send("ann", "say hi") == too_fast
-    expect receive("bob") == said + both_lines and receive("cat") == said + both_lines
-  })
-}
-
-test "nothing comes between a message's lines when several talk at once" with scenarios {
-  with_server(() => {
-    players = ["ann", "bob", "cat"]
-    gather(players)
-    replies = simulate(only: [], () => {
-      tasks.map(players, player => send(player, "say {xs(320)}") + receive(player))
-    })
-
-    for reply in replies {
-      expect players.all(player => reply.contains("<{player}> {xs(64)}\n".repeat(5)))
-    }
-  })
-}
-
-test "leaving and joining again doesn't let a player talk any faster" with scenarios {
-  with_server(() => {
-    gather(["ann"])
-    for visit in 0..4 { drop_in("visit{visit}", "say hey\n".repeat(5)) }
-    expect receive("ann").count("<troublemaker> hey") == 5
   })
 }
 
@@ -317,91 +228,6 @@ test "a leaver's order stands, and a bot takes over from one who leaves in a pau
   })
 }
 
-test "bots are added at the end of the roll, under names that no person can have" with scenarios {
-  with_server(() => {
-    _ = receive("ann")
-    expect send("ann", "add bot") == "Join a town first: join NAME [TOWN]\n"
-    expect masked(send("ann", "join ann"))
-      == "ann has joined. In town: ann. A game needs 2 more. {or_add_bot}" + key_line("ann")
-    expect send("ann", "remove bot") == "There's no bot to remove.\n"
-    expect send("ann", "add bot")
-      == "bot-1 has joined. In town: ann, bot-1. A game needs 1 more. {or_add_bot}"
-    expect send("ann", "ADD BOT EASY")
-      == "easybot-2 has joined. In town: ann, bot-1, easybot-2. {type_start}"
-    expect send("visitor", "join bot-1").ends_with("A name is 1 to 12 letters or digits.\n")
-  })
-}
-
-test "one person plays a whole game with bots, which stay for the next" with scenarios {
-  with_server(() => {
-    gather(["ann"])
-    briefing = send("ann", "add bot\nadd bot easy\nstart")
-    expect briefing.contains("main to Birch Quay (bot-1)")
-    expect briefing.contains("main to Cedar Quay (easybot-2)")
-    for line in ["add bot", "remove bot"] {
-      expect send("ann", line) == "Wait until this game ends.\n"
-    }
-
-    var report = ""
-    for storm in 1..=5 {
-      wait(10s)
-      _ = receive("ann")
-      report = send("ann", "weigh hill")
-      expect report.starts_with("Your secret order: weigh hill.\n\n=== Storm {storm} breaks")
-      expect has_order("Birch", "bot-1", report) and has_order("Cedar", "easybot-2", report)
-    }
-
-    expect report.ends_with(
-      "\nIn town: ann, bot-1, easybot-2. In 10 seconds, type `start` to play.\n"
-    )
-    expect send("ann", "remove bot")
-      == "easybot-2 has left. In town: ann, bot-1. A game needs 1 more. {or_add_bot}"
-    expect send("ann", "add bot\nstart").count("In 10 seconds, type `start` to play.\n") == 2
-  })
-}
-
-test "a person who joins a full town displaces its newest bot" with scenarios {
-  with_server(() => {
-    gather(["ann"])
-    _ = send("ann", "add bot\n".repeat(4))
-    expect send("ann", "add bot") == "The town is full.\n"
-    expect send("bob", "join ann").ends_with("That name is taken.\n")
-    expect receive("ann") == ""
-
-    joined = "bob has joined. In town: ann, bot-1, bot-2, bot-3, bob. {type_start}"
-    expect masked(send("bob", "join bob")) == joined + key_line("bob")
-    expect receive("ann")
-      == "bot-4 has left. In town: ann, bot-1, bot-2, bot-3. {type_start}{joined}"
-    expect forecast_in(send("bob", "start")).contains("on Elder Hill")
-  })
-}
-
-test "adding a bot uses one of the town's arrivals" with scenarios {
-  with_server(() => {
-    gather(["ann"])
-    added = "bot-1 has joined. In town: ann, bot-1. A game needs 1 more. {or_add_bot}"
-    removed = "bot-1 has left. In town: ann. A game needs 2 more. {or_add_bot}"
-    expect send("ann", "add bot\nremove bot\n".repeat(9) + "add bot")
-      == (added + removed).repeat(9) + "Too many have just come and gone. Try again soon.\n"
-    wait(2s)
-    expect send("ann", "add bot") == added
-  })
-}
-
-test "a storm waits for a quiet person, who gets no stand-in, and not for a bot" with scenarios {
-  with_server(() => {
-    _ = start_game(["ann", "bob"], bots: 1)
-    waiting = "ann has given an order. Waiting for bob.\n"
-    expect send("ann", "weigh hill") == "Your secret order: weigh hill.\n{waiting}"
-    wait(88s)
-    expect receive("bob") == waiting
-
-    wait(2s)
-    report = receive("bob")
-    expect order_of("Birch", report) == ("bob", "(none)") and has_order("Cedar", "bot-1", report)
-  })
-}
-
 test "a town's bots and game go with its last person" with scenarios {
   with_server(() => {
     gather(["ann"])
@@ -409,21 +235,6 @@ test "a town's bots and game go with its last person" with scenarios {
     expect send("ann", "add bot\nadd bot\nstart\nquit").contains("Storm 1 of 5")
     expect masked(send("dan", "join dan"))
       == "dan has joined. In town: dan. A game needs 2 more. {or_add_bot}" + key_line("dan")
-  })
-}
-
-test "people who join while another adds bots all get in, and the town stays at five"
-    with scenarios {
-  with_server(() => {
-    gather(["ann"])
-    _ = simulate(only: [], () => tasks.map_index(4, i => {
-      if i == 0 { send("ann", "add bot\n".repeat(4)) } else { send("p{i}", "join p{i}") }
-    }))
-
-    _ = receive("ann")
-    roll_call = send("ann", "look").lines()[0]
-    expect roll_call.count(",") == 4
-    expect ["ann", "bot-1", "p1", "p2", "p3"].all(name => roll_call.contains(name))
   })
 }
 
