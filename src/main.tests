@@ -5,14 +5,14 @@ import server/scenarios { checkpoint, close, send_sigterm, wait, write_bytes }
 
 pub const or_add_bot = "Wait, or type `add bot`.\n"
 pub const type_start = "Type `start` to play.\n"
-const mid_game = "That town is in the middle of a game. Try another: join NAME TOWN\n"
+pub const mid_game = "That town is in the middle of a game. Try another: join NAME TOWN\n"
 const too_busy = "Too many have just come and gone. Try again, or another town: join NAME TOWN\n"
-const give_key = "To come back, give your key: join NAME TOWN KEY\n"
-const still_open = "Your old connection is still open. Try again soon.\n"
-const bob_is_back = "bob is back. In town: ann, cat, bob.\n"
+pub const give_key = "To come back, give your key: join NAME TOWN KEY\n"
+pub const still_open = "Your old connection is still open. Try again soon.\n"
+pub const bob_is_back = "bob is back. In town: ann, cat, bob.\n"
 const bob_has_left = "bob has left, and a bot takes over Birch. In town: ann, cat.\n"
 pub const too_long_to_say = "That message is too long, so it wasn't sent.\n"
-const key_advice = "To come back if you drop, type: join"
+pub const key_advice = "To come back if you drop, type: join"
 
 pub fn with_server(seconds: Int? = none, scenario: fn()) {
   var settings: List<Text> = ["--listen", "127.0.0.1:8090"]
@@ -54,16 +54,16 @@ pub fn start_game(players: [Str], town: Str = "main", bots: Int = 0) -> Start {
 }
 
 // The pause has 10 seconds, and the server checks the clock every 250 ms.
-fn wait_for_forecast() { wait(10s + 250ms) }
+pub fn wait_for_forecast() { wait(10s + 250ms) }
 
 // Ends any connection that the player has, opens a new one and reads its welcome.
-fn reconnect(player: Str) {
+pub fn reconnect(player: Str) {
   close(player)
   _ = receive(player)
 }
 
 // Returns Bob's way back and the first storm's report, in the pause after it. He's a visitor again.
-fn drop_bob_after_storm() -> (Text, Text) {
+pub fn drop_bob_after_storm() -> (Text, Text) {
   rejoin = start_game(["ann", "bob", "cat"]).way_back("bob")
   for player in ["ann", "bob"] { _ = send(player, "weigh hill") }
   report = send("cat", "weigh hill")
@@ -88,7 +88,7 @@ pub fn drop_in(connection: Str, lines: Str = "") {
 }
 
 // The key in the line that a player was sent.
-fn key_in(text: Str) -> Text {
+pub fn key_in(text: Str) -> Text {
   line = text.lines().first_where(it => it.starts_with(key_advice)) else panic("no key was sent")
   line.last_bytes(8)
 }
@@ -106,7 +106,7 @@ pub fn forecast_in(briefing: Str) -> Text {
 // A district's row in a report. `flood` is for this storm, and `points` for the game so far.
 pub data Row { player: Text, order: Text, flood: Int, points: Int }
 
-fn row_of(district: Str, report: Str) -> Row {
+pub fn row_of(district: Str, report: Str) -> Row {
   line = report.lines().first_where(it => it.starts_with(district) and it.contains("+"))
     else panic("a report has a row for each district")
   words = line.words().list()
@@ -131,125 +131,6 @@ pub fn has_order(district: Str, player: Str, report: Str) -> Bool {
 
 fn has_birch_standing(text: Str, player: Str, points: Int, flooded: Int) -> Bool {
   text.lines().any(line => line.words().list().join(" ") == "Birch {player} {points} {flooded}")
-}
-
-test "players keep their own district, forecast and order after another leaves" with scenarios {
-  with_server(() => {
-    game = start_game(["ann", "bob", "cat", "dan"])
-    _ = send("bob", "weigh hill")
-    _ = send("cat", "clear outfall")
-    close("bob")
-
-    cats = send("cat", "look")
-    expect forecast_in(cats) == forecast_in(game.briefings["cat"])
-      and cats.contains("> clear outfall")
-    dans = send("dan", "look")
-    expect forecast_in(dans) == forecast_in(game.briefings["dan"]) and not dans.contains("\n>")
-
-    wait(101s)
-    [report, briefing] = receive("cat").split_text("Storm 2 of 5").list() else panic("one storm")
-    expect report.contains("CEDAR HILL") and forecast_in(briefing).contains("on Cedar Hill")
-  })
-}
-
-test "a storm doesn't wait for a player who has left" with scenarios {
-  with_server(() => {
-    _ = start_game(["ann", "bob", "cat"])
-    _ = send("ann", "weigh hill")
-    expect not send("bob", "weigh hill").contains("breaks")
-    close("cat")
-    expect receive("bob").contains("Storm 1 breaks")
-  })
-}
-
-test "a town that everyone leaves in mid-game is free again" with scenarios {
-  with_server(() => {
-    players = ["ann", "bob", "cat"]
-    _ = start_game(players)
-    for player in players { close(player) }
-    wait(1s)
-    expect send("dan", "join dan").contains("In town: dan. A game needs 2 more.")
-  })
-}
-
-test "a bot stands in for a dropped connection until the game ends" with scenarios {
-  with_server(() => {
-    _ = start_game(["ann", "bob", "cat"])
-    for player in ["ann", "cat"] { _ = send(player, "weigh hill") }
-    _ = receive("ann")
-    close("bob")
-    news = "bob has left, and a bot takes over Birch. In town: ann, cat.\n\n=== Storm 1 breaks"
-    var report = receive("cat")
-    expect report.starts_with(news) and receive("ann").starts_with(news)
-    expect has_order("Birch", "bob*", report)
-
-    for _ in 2..=5 {
-      wait_for_forecast()
-      expect send("ann", "weigh hill").contains("main to Birch Quay (bob*)")
-      report = send("cat", "weigh hill")
-      expect has_order("Birch", "bob*", report)
-    }
-
-    (_, standings) = report.cut_text("=== The sky clears ===")
-    expect standings?.contains("\nBirch     bob*  ") == true
-    expect report.ends_with("\nIn town: ann, cat. A game needs 1 more. {or_add_bot}")
-  })
-}
-
-test "a stand-in takes the district that its person had, after a bot's" with scenarios {
-  with_server(() => {
-    _ = send("ann", "join ann\nadd bot")
-    gather(["bob"])
-    _ = send("ann", "start")
-    _ = send("bob", "quit")
-    expect receive("ann") == "bob has left, and a bot takes over Cedar. In town: ann, bot-1.\n"
-
-    report = send("ann", "weigh hill")
-    expect report.contains("Storm 1 breaks")
-    expect ["Alder", "Birch", "Cedar"].map(district => row_of(district, report).player)
-      == ["ann", "bot-1", "bob*"]
-  })
-}
-
-test "a leaver's order stands, and a bot takes over from one who leaves in a pause" with scenarios {
-  with_server(() => {
-    _ = start_game(["ann", "bob", "cat"])
-    _ = send("bob", "weigh quay\nquit")
-    _ = send("cat", "weigh hill")
-    expect order_of("Birch", send("ann", "weigh hill")) == ("bob*", "weigh quay")
-
-    _ = send("cat", "quit")
-    expect receive("ann") == "cat has left, and a bot takes over Cedar. In town: ann.\n"
-    wait_for_forecast()
-    report = send("ann", "clear outfall")
-    expect report.contains("Storm 2 breaks")
-      and order_of("Alder", report) == ("ann", "clear outfall")
-    expect has_order("Birch", "bob*", report) and has_order("Cedar", "cat*", report)
-  })
-}
-
-test "a town's bots and game go with its last person" with scenarios {
-  with_server(() => {
-    gather(["ann"])
-    _ = receive("dan")
-    expect send("ann", "add bot\nadd bot\nstart\nquit").contains("Storm 1 of 5")
-    expect masked(send("dan", "join dan"))
-      == "dan has joined. In town: dan. A game needs 2 more. {or_add_bot}" + key_line("dan")
-  })
-}
-
-test "two who leave as the third gives an order both get stand-ins, and one storm breaks"
-    with scenarios {
-  with_server(() => {
-    _ = start_game(["ann", "bob", "cat"])
-    replies = simulate(only: [], () => tasks.map_index(3, i => {
-      if i == 0 { send("ann", "weigh hill") } else { send(["bob", "cat"][i - 1], "quit") }
-    }))
-
-    news = replies[0] + receive("ann")
-    expect news.count("a bot takes over") == 2 and news.count("breaks ===") == 1
-    expect has_order("Birch", "bob*", news) and has_order("Cedar", "cat*", news)
-  })
 }
 
 test "a player who comes back in a pause is shown the standings" with scenarios {
@@ -277,27 +158,6 @@ test "a player who has come back plays the next storm like anyone else" with sce
     expect send("ann", "weigh hill").ends_with(waiting)
     expect receive("bob").ends_with(waiting) and receive("cat") == waiting
     expect order_of("Birch", send("bob", "weigh quay")) == ("bob", "weigh quay")
-  })
-}
-
-test "two who drop each need their own key, and are listed in the order that they came back"
-    with scenarios {
-  with_server(() => {
-    game = start_game(["ann", "bob", "cat"])
-    for player in ["bob", "cat"] { reconnect(player) }
-    _ = receive("visitor")
-    expect send("visitor", "join bob main {game.keys["cat"]}") == give_key
-
-    cats = send("cat", game.way_back("cat"))
-    expect cats.starts_with("cat is back. In town: ann, cat.\n")
-    expect forecast_in(cats).contains("on Cedar Hill")
-      and cats.contains("main to Birch Quay (bob*)")
-    bobs = send("bob", game.way_back("bob"))
-    expect bobs.starts_with(bob_is_back) and forecast_in(bobs).contains("on Birch Hill")
-
-    _ = receive("ann")
-    expect send("ann", "weigh hill")
-      == "Your secret order: weigh hill.\nann has given an order. Waiting for cat, bob.\n"
   })
 }
 
@@ -385,15 +245,6 @@ test "a player who comes back displaces no bot, and has the same district" with 
   })
 }
 
-test "a player who stays away until the game ends joins as a newcomer" with scenarios {
-  with_server(() => {
-    _ = drop_bob_after_storm()
-    wait(9m)
-    expect masked(send("bob", "join bob"))
-      == "bob has joined. In town: ann, cat, bob. {type_start}" + key_line("bob")
-  })
-}
-
 test "a player comes back only to the town that they name, while it has a person" with scenarios {
   with_server(() => {
     rejoin = start_game(["ann", "bob"], "delft", bots: 1).way_back("bob")
@@ -443,132 +294,6 @@ test "a player who comes back as the last order arrives is waited for, or else m
 
     wait(11s)
     expect forecast_in(receive("bob")).contains("on Birch Hill")
-  })
-}
-
-test "whoever joins between games is given a new key, which only they see" with scenarios {
-  with_server(() => {
-    gather(["ann"])
-    _ = receive("bob")
-    roll_call = "In town: ann, bob. A game needs 1 more. {or_add_bot}"
-    joined = "bob has joined. {roll_call}"
-    greeting = send("bob", "join Bob")
-    expect masked(greeting) == joined + "To come back if you drop, type: join bob main KEY\n"
-    expect "bob has joined. " + send("bob", "look") == greeting
-    expect receive("ann") == joined
-
-    key = key_in(greeting)
-    expect send("visitor", "join bob main {key}").ends_with("\nThat name is taken.\n")
-    _ = send("bob", "quit")
-    reconnect("bob")
-    again = send("bob", "join bob main {each(key, "what?")}")
-    expect masked(again) == masked(greeting) and key_in(again) != key
-    expect masked(send("visitor", "join Cat Delft")).ends_with(key_line("cat", "delft"))
-  })
-}
-
-test "a rival can't play a leaver's district" with scenarios {
-  with_server(() => {
-    _ = start_game(["ann", "bob", "cat"])
-    _ = send("bob", "clear outfall")
-    close("bob")
-    _ = receive("rival")
-    reply = send("rival", "join bob\nclose alder")
-    _ = send("ann", "weigh hill")
-    expect order_of("Birch", send("cat", "weigh hill")) == ("bob*", "clear outfall")
-    expect reply.starts_with(give_key)
-  })
-}
-
-test "wrong keys reach nobody and use no arrival, and the right one works in capitals"
-    with scenarios {
-  with_server(() => {
-    game = start_game(["ann", "bob", "cat"])
-    (anns_key, rejoin) = (game.keys["ann"], game.way_back("bob"))
-    _ = send("bob", "clear outfall")
-    reconnect("bob")
-    for player in ["ann", "cat", "visitor"] { _ = receive(player) }
-    tries = "join bob\njoin bob main\njoin bob main {anns_key}\n".repeat(10)
-    expect send("visitor", tries) == give_key.repeat(30)
-    expect receive("ann") == "" and receive("cat") == ""
-
-    expect send("bob", rejoin.upper_ascii()).starts_with(bob_is_back)
-    expect receive("ann") == bob_is_back and receive("cat") == bob_is_back
-    _ = send("ann", "weigh hill")
-    expect order_of("Birch", send("cat", "weigh hill")) == ("bob", "clear outfall")
-  })
-}
-
-test "only the right key is told that the old connection is still open" with scenarios {
-  with_server(() => {
-    game = start_game(["ann", "bob", "cat"])
-    (anns_key, key) = (game.keys["ann"], game.keys["bob"])
-    _ = receive("visitor")
-    expect send("visitor", "join bob main {key}") == still_open
-    for line in ["join bob", "join bob main {anns_key}", "join dan main {key}"] {
-      expect send("visitor", line) == mid_game
-    }
-
-    expect ["ann", "bob", "cat"].all(player => receive(player) == "")
-    expect send("bob", "weigh quay").starts_with("Your secret order: weigh quay.\n")
-  })
-}
-
-test "a key lasts through returns and later games, and isn't sent again" with scenarios {
-  with_server(() => {
-    var others = send("ann", "join ann")
-    key = key_in(send("bob", "join bob"))
-    others += send("cat", "join cat")
-    for _ in 0..2 {
-      others += send("ann", "start")
-      reconnect("bob")
-      news = send("bob", "join bob main {key}")
-      expect news.starts_with(bob_is_back) and not news.contains(key_advice)
-      wait(9m)
-      others += receive("ann") + receive("cat")
-      expect not receive("bob").contains(key_advice) and key_in(send("bob", "look")) == key
-    }
-
-    expect others.count("The game goes to") == 4 and not others.contains(key)
-  })
-}
-
-test "a key works only in the town that gave it" with scenarios {
-  with_server(() => {
-    _ = start_game(["ann", "bob", "cat"])
-    _ = send("other_ann", "join ann delft")
-    key = key_in(send("other_bob", "join bob delft"))
-    _ = send("other_cat", "join cat delft\nstart")
-    for connection in ["bob", "other_bob"] { close(connection) }
-    for connection in ["ann", "cat", "visitor"] { _ = receive(connection) }
-
-    expect send("visitor", "join bob main {key}") == give_key
-    expect send("visitor", "join bob delft {key}").starts_with(bob_is_back)
-    expect receive("ann") == "" and receive("cat") == ""
-  })
-}
-
-test "a key from before a player joined anew no longer works" with scenarios {
-  with_server(() => {
-    (stale, _) = drop_bob_after_storm()
-    wait(9m)
-    key = key_in(send("bob", stale))
-    _ = send("bob", "start")
-    reconnect("bob")
-    expect send("bob", stale) == give_key
-    expect send("bob", "join bob main {key}").starts_with(bob_is_back)
-  })
-}
-
-test "rivals who try a leaver's name as he comes back don't keep him out" with scenarios {
-  with_server(() => {
-    (rejoin, _) = drop_bob_after_storm()
-    replies = simulate(only: [], () => tasks.map_index(4, i => {
-      send("p{i}", if i == 0 { rejoin } else { "join bob main guess{i}\n".repeat(10) })
-    }))
-
-    expect replies[0].contains(bob_is_back) and receive("ann") == bob_is_back
-    expect replies[1..].all(reply => reply.count(give_key) + reply.count(mid_game) == 10)
   })
 }
 
