@@ -1,5 +1,9 @@
-fn key_in(reminder: Str) -> Text {
-  reminder.words().list().last() else panic("it ends with a key")
+pub const key_advice = "To come back if you drop, type: join"
+
+// The key in a text that has its owner's reminder.
+pub fn key_in(text: Str) -> Text {
+  line = text.lines().first_where(it => it.starts_with(key_advice)) else panic("no key was sent")
+  line.words().list().last() else panic("it ends with a key")
 }
 
 test "keys are eight small letters or digits, with any of them in any place, and don't repeat" {

@@ -1,6 +1,7 @@
 // What the tests in scenes/ share. They run the real main on a simulated network and clock, and
 // each connection is named after its player.
 import server/scenarios { checkpoint, close, wait, write_bytes }
+import ./keyring { key_advice, key_in }
 
 pub const or_add_bot = "Wait, or type `add bot`.\n"
 pub const type_start = "Type `start` to play.\n"
@@ -14,7 +15,6 @@ pub const still_open = "Your old connection is still open. Try again soon.\n"
 pub const bob_is_back = "bob is back. In town: ann, cat, bob.\n"
 pub const bob_has_left = "bob has left, and a bot takes over Birch. In town: ann, cat.\n"
 pub const too_long_to_say = "That message is too long, so it wasn't sent.\n"
-pub const key_advice = "To come back if you drop, type: join"
 
 pub fn with_server(seconds: Int? = none, scenario: fn()) {
   var settings: List<Text> = ["--listen", "127.0.0.1:8090"]
@@ -79,12 +79,6 @@ pub fn drop_in(connection: Str, lines: Str = "") {
   _ = write_bytes(connection, "join troublemaker\n{lines}quit\n", 1ms)
   wait(1ms)
   close(connection)
-}
-
-// The key in the line that a player was sent.
-pub fn key_in(text: Str) -> Text {
-  line = text.lines().first_where(it => it.starts_with(key_advice)) else panic("no key was sent")
-  line.last_bytes(8)
 }
 
 // A key can't be predicted, so this puts KEY in its place, to compare with `key_line`.

@@ -3,12 +3,11 @@ import unicode
 import ./bots { Skill }
 import ./command
 import ./drains { Seat, TownSize, district_name }
+import ./keyring { key_advice, key_in }
 import ./orders
 
 test "a player who falls too far behind is cut off, and the others aren't" {
-  var town = Town("main", 90s, Clock.monotonic())
-  town.join("ann", Clock.monotonic())
-  town.join("bob", Clock.monotonic())
+  var town = gathered(2, Clock.monotonic())
   for _ in 0..1000 {
     town.tell_everyone("x".repeat(99) + "\n")
     expect not town.take_outbox("bob").is_last
@@ -22,8 +21,7 @@ test "a player who falls too far behind is cut off, and the others aren't" {
 // All that bob is told before the storm, if ann gives this order. The town is a copy.
 fn heard_by_bob(take town: Town, order: orders.Order) -> Text {
   wording = order.wording(0, 3)
-  [verb, target] = wording.words().list() else panic("an order is two words")
-  town.act("ann", :order(verb, target), Clock.monotonic())
+  town.act("ann", as_typed(wording), Clock.monotonic())
   expect town.take_outbox("ann").text.contains("Your secret order: {wording}.")
 
   town.act("bob", :look, Clock.monotonic())
@@ -33,8 +31,7 @@ fn heard_by_bob(take town: Town, order: orders.Order) -> Text {
 }
 
 test "a player is told the same whichever order another gives" {
-  var town = Town("main", 90s, Clock.monotonic())
-  for name in ["ann", "bob", "cat"] { town.join(name, Clock.monotonic()) }
+  var town = gathered(3, Clock.monotonic())
   town.act("cat", :start, Clock.monotonic())
   for order in orders.all {
     expect heard_by_bob(town, order) == heard_by_bob(town, :weigh_hill)
@@ -55,17 +52,38 @@ RiggedRandom is Random {
 
 const names: List<Name> = ["ann", "bob", "cat", "dan", "eve"]
 
-fn Town.key_of(self, name: Name) -> Text { @keys.reminder(name).trim().last_bytes(8) }
+fn Town.key_of(self, name: Name) -> Text { key_in(@keys.reminder(name)) }
 
-fn Town.key_line(self, name: Name) -> Text {
-  "To come back if you drop, type: join {name} main {@key_of(name)}\n"
+fn Town.key_line(self, name: Name) -> Text { "{key_advice} {name} main {@key_of(name)}\n" }
+
+// The first of the names have joined, and nobody has read their news.
+fn gathered(size: Int, now: MonotonicTime) -> Town {
+  var town = Town("main", 90s, now)
+  for name in names[..size] { town.join(name, now) }
+  town
 }
 
 fn started(size: Int, now: MonotonicTime) -> Town {
-  var town = Town("main", 90s, now)
-  for name in names[..size] { town.join(name, now) }
+  var town = gathered(size, now)
   town.act("ann", :start, now)
   town
+}
+
+fn as_typed(wording: Str) -> Action {
+  [verb, target] = wording.words().list() else panic("an order is two words")
+  :order(verb, target)
+}
+
+// Ann starts a game in copies of the town. In the plain one every draw is low, and each of the
+// others has one of the first `draws` high.
+fn rigged_deals(lobby: Town, draws: Int, now: MonotonicTime) -> (Town, List<Town>) {
+  towns = List.filled_by(draws + 1, high_draw => {
+    var town = copy lobby
+    with Random = RiggedRandom { high_draw } { town.act("ann", :start, now) }
+    town
+  })
+
+  (towns[0], copy towns[1..])
 }
 
 // All that a player is told from joining until just before the first storm breaks. Bob leaves.
@@ -87,10 +105,9 @@ fn heard_before_storm(take town: Town, viewer: Name, now: MonotonicTime) -> Text
 test "a player is told the same whatever rain the others have" {
   now = Clock.monotonic()
   viewer = each<Name>("ann", "cat", "dan")
-  plain = with Random = RiggedRandom { high_draw: 0 } { started(4, now) }
+  (plain, others) = rigged_deals(gathered(4, now), 100, now)
   var hidden_changes = 0
-  for high_draw in 1..=100 {
-    rigged = with Random = RiggedRandom { high_draw } { started(4, now) }
+  for rigged in others {
     changed = names[..4].filter(name => {
       rigged.running_game().view(name) != plain.running_game().view(name)
     })
@@ -161,9 +178,8 @@ fn Model.name(self, seat: Seat) -> Text {
 fn give(edit town: Town, edit model: Model, seat: Seat, pick: Pick, now: MonotonicTime) {
   if model.is_here.get(seat) != true { return }
   wording = orders.all[pick].wording(seat, model.given.size)
-  [verb, target] = wording.words().list() else panic("an order is two words")
   if not model.has_broken { model.given[seat] = wording }
-  town.act(names[seat], :order(verb, target), now)
+  town.act(names[seat], as_typed(wording), now)
 }
 
 fn leave(edit town: Town, edit model: Model, seat: Seat, now: MonotonicTime) {
@@ -353,8 +369,7 @@ test "whatever the others keep doing, a player is sent only a few lines a second
 ) {
   gap = each(0s, 100ms, 1s)
   start = Clock.monotonic()
-  var town = Town("main", 90s, start), now = start, lines = 0, messages = 0
-  town.join("ann", now)
+  var town = gathered(1, start), now = start, lines = 0, messages = 0
   for _ in 0..60 {
     for nuisance in routine { do_nuisance(edit town, nuisance, now) }
     news = town.take_outbox("ann").text
@@ -501,17 +516,24 @@ test "coming, going and talking don't change the pause after a game" {
   expect read_news(edit town)[0].contains("Storm 1 of 5") == (elapsed >= 10s)
 }
 
-test "a district keeps its scores under a stand-in, who can win and is gone for the next game" {
-  // With the same rain and drains everywhere and no orders, every district scores.
-  var now = Clock.monotonic()
-  var town = with Random = RiggedRandom { high_draw: 0 } { started(4, now) }
+// Four players, at the moment that their fifth storm is forecast. With the same rain and drains
+// everywhere and no orders, every district has scored in every storm.
+fn tied_at_last_storm(forecast: MonotonicTime) -> Town {
+  var now = forecast - 90s * 8
   with Random = RiggedRandom { high_draw: 0 } {
+    var town = started(4, now)
     for _ in 0..8 {
       now += 90s
       town.keep_time(now)
     }
-  }
 
+    town
+  }
+}
+
+test "a district keeps its scores under a stand-in, who can win and is gone for the next game" {
+  now = Clock.monotonic()
+  var town = tied_at_last_storm(now)
   totals = copy town.running_game().totals
   town.act("bob", :order("clear", "outfall"), now)
   town.leave("bob", now)
@@ -613,8 +635,7 @@ test "the roll agrees with a plain model, and gives out the districts" (visits: 
 
 test "bots neither use nor renew an allowance for talk" {
   now = Clock.monotonic()
-  var town = Town("main", 90s, now)
-  for name in names[..2] { town.join(name, now) }
+  var town = gathered(2, now)
   for _ in 0..3 { town.act("bob", :say("hey"), now) }
   town.leave("bob", now)
 
@@ -628,18 +649,17 @@ test "bots neither use nor renew an allowance for talk" {
 
 test "a player is told the same whatever rain a bot has and whichever order it gives" {
   now = Clock.monotonic()
-  var lobby = Town("main", 90s, now)
-  lobby.join("ann", now)
+  var lobby = gathered(1, now)
   for _ in 0..2 { lobby.act("ann", :add_bot(:easy), now) }
 
+  (plain, others) = rigged_deals(lobby, 29, now)
   var heard = List<Text>(), secrets = Set<Text>()
-  for high_draw in 0..30 {
-    var town = copy lobby
-    with Random = RiggedRandom { high_draw } { town.act("ann", :start, now) }
+  for deal in [plain] + others {
+    var town = copy deal
     town.act("ann", :look, now)
     heard.push(town.take_outbox("ann").text)
     town.keep_time(now + 90s)
-    if heard[high_draw] == heard[0] { secrets.add(town.take_outbox("ann").text) }
+    if heard.last() == heard[0] { secrets.add(town.take_outbox("ann").text) }
   }
 
   // Each bot has a total, a part on the hill and an order, and each shows only in the report.
@@ -648,8 +668,7 @@ test "a player is told the same whatever rain a bot has and whichever order it g
 
 // The order that Birch's stand-in gives, after Ann has given hers. Its luck is always the same.
 fn stand_ins_order(take town: Town, order: orders.Order, now: MonotonicTime) -> orders.Order? {
-  [verb, target] = order.wording(0, 3).words().list() else panic("an order is two words")
-  town.act("ann", :order(verb, target), now)
+  town.act("ann", as_typed(order.wording(0, 3)), now)
   with Random = SeededRandom { rng: random.new(7) } { town.leave("bob", now) }
   town.running_game().break_storm().orders[1]
 }
@@ -664,13 +683,12 @@ SeededRandom is Random {
 
 test "a bot gives the same order whatever rain and orders the others have" {
   now = Clock.monotonic()
-  plain = with Random = RiggedRandom { high_draw: 0 } { started(3, now) }
+  (plain, others) = rigged_deals(gathered(3, now), 21, now)
   expected = stand_ins_order(plain, :weigh_hill, now)
   expect expected is not none
 
   var deals = 0
-  for high_draw in 1..=21 {
-    rigged = with Random = RiggedRandom { high_draw } { started(3, now) }
+  for rigged in others {
     if rigged.running_game().view("bob") != plain.running_game().view("bob") { continue }
     deals += 1
     for order in orders.all { expect stand_ins_order(rigged, order, now) == expected }
@@ -691,12 +709,11 @@ fn heard_on_return(take town: Town, now: MonotonicTime) -> Text {
 
 test "someone who comes back in mid-storm learns their own rain, and no other secret" {
   now = Clock.monotonic()
-  plain = with Random = RiggedRandom { high_draw: 0 } { started(3, now) }
+  (plain, others) = rigged_deals(gathered(3, now), 21, now)
   expected = heard_on_return(plain, now)
 
   var hidden_changes = 0
-  for high_draw in 1..=21 {
-    rigged = with Random = RiggedRandom { high_draw } { started(3, now) }
+  for rigged in others {
     is_own = rigged.running_game().view("bob") != plain.running_game().view("bob")
     expect (heard_on_return(rigged, now) != expected) == is_own
     if not is_own and rigged.game != plain.game { hidden_changes += 1 }
@@ -716,16 +733,8 @@ test "coming back doesn't renew an allowance for talk" {
 }
 
 test "a player who comes back for the last storm wins under their own name" {
-  // With the same rain and drains everywhere and no orders, every district scores.
-  var now = Clock.monotonic()
-  var town = with Random = RiggedRandom { high_draw: 0 } { started(4, now) }
-  with Random = RiggedRandom { high_draw: 0 } {
-    for _ in 0..8 {
-      now += 90s
-      town.keep_time(now)
-    }
-  }
-
+  now = Clock.monotonic()
+  var town = tied_at_last_storm(now)
   town.leave("bob", now)
   town.join("bob", now, town.key_of("bob"))
   town.act("bob", :order("clear", "outfall"), now)

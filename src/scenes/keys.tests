@@ -1,10 +1,10 @@
 // Who is given a key, how long it lasts, and whom it keeps out.
 import tasks
 import server/scenarios { close, wait }
+import /src/keyring { key_advice, key_in }
 import /src/main {
-  bob_is_back, drop_bob_after_storm, forecast_in, gather, give_key, key_advice, key_in, key_line,
-  masked, mid_game, or_add_bot, order_of, receive, reconnect, send, start_game, still_open,
-  with_server,
+  bob_is_back, drop_bob_after_storm, forecast_in, gather, give_key, key_line, masked, mid_game,
+  or_add_bot, order_of, receive, reconnect, send, start_game, still_open, with_server,
 }
 
 test "whoever joins between games is given a new key, which only they see" with scenarios {
