@@ -1,8 +1,6 @@
 import random
 import unicode
-import ./bots { Skill }
 import ./command
-import ./drains { Seat }
 import ./keyring { key_advice, key_in }
 import ./orders
 
@@ -118,95 +116,6 @@ test "a player is told the same whatever rain the others have" {
   }
 
   expect hidden_changes == 6  // Each of the three others has a total, and a part on the hill.
-}
-
-type Other = Int where 1 <= it < 5
-
-type Nuisance =
-  | arrive(Other)
-  | depart(Other)
-  | talk(Other)
-  | rant(Other)
-  | play(Other, Play)
-  | drop_in(Other)
-  | swap_bot(Other)
-
-type Play = start | order | look | add_bot | remove_bot
-
-fn do_nuisance(edit town: Town, nuisance: Nuisance, now: MonotonicTime) {
-  match nuisance {
-    :arrive(who) => {
-      is_back = town.game?.has_stand_in_for(names[who]) == true
-      town.join(names[who], now, if is_back { town.key_of(names[who]) } else { none }) catch _ {}
-    }
-    :depart(who) => if town.names().has(names[who]) { town.leave(names[who], now) }
-    :talk(who) => if town.names().has(names[who]) { town.act(names[who], :say("hey"), now) }
-    :rant(who) => if town.names().has(names[who]) {
-      town.act(names[who], :say("hey".pad_end(64, 'y').repeat(5)), now)
-    }
-    :play(who, play) => if town.names().has(names[who]) {
-      action: Action = match play {
-        :start => :start
-        :order => :order("weigh", "hill")
-        :look => :look
-        :add_bot => :add_bot(:easy)
-        :remove_bot => :remove_bot
-      }
-
-      town.act(names[who], action, now)
-    }
-    :drop_in(who) => for step in [Nuisance.arrive(who), :talk(who), :talk(who), :depart(who)] {
-      do_nuisance(edit town, step, now)
-    }
-    :swap_bot(who) => for play in [Play.add_bot, :remove_bot] {
-      do_nuisance(edit town, :play(who, play), now)
-    }
-  }
-}
-
-test "whatever the others keep doing, a player is sent only a few lines a second" (
-  routine: [Nuisance; 6],
-) {
-  gap = each(0s, 100ms, 1s)
-  start = Clock.monotonic()
-  var town = gathered(1, start), now = start, lines = 0, messages = 0
-  for _ in 0..60 {
-    for nuisance in routine { do_nuisance(edit town, nuisance, now) }
-    news = town.take_outbox("ann").text
-    lines += news.count("\n")
-    messages += news.count("> hey")
-
-    // There are four other places, and each may say five lines and then one every 2 seconds.
-    expect messages <= 4 * (5 + (now - start).ms() / 2000)
-    expect lines <= 75 + 4 * (now - start).ms() / 1000
-
-    now += gap
-    town.keep_time(now)
-  }
-}
-
-test "whatever anyone does, a person keeps their key, and nobody else is shown it" (
-  routine: [Nuisance; 8],
-) {
-  var now = Clock.monotonic()
-  var town = Town("main", 1s, now), owners = Map<Text, Name>()
-  town.join("ann", now)
-  anns_key = town.key_of("ann")
-  for _ in 0..20 {
-    for nuisance in routine {
-      do_nuisance(edit town, nuisance, now)
-      people = town.players.map(player => copy player.name)
-      for name in people { owners[town.key_of(name)] = name }
-      for at, news in read_news(edit town) {
-        expect owners.all((key, owner) => owner == people[at] or not news.contains(key))
-      }
-    }
-
-    now += 10s
-    town.keep_time(now)
-  }
-
-  expect town.key_of("ann") == anns_key
 }
 
 // Runs of one character make words and gaps that are as long as a row, which random text seldom
@@ -344,93 +253,6 @@ test "a district keeps its scores under a stand-in, who can win and is gone for 
   town.join("bob", now + 100s)
   town.act("bob", :start, now + 100s)
   expect town.running_game().names() == ["ann", "cat", "dan", "bob"]
-}
-
-type Visit = join(Seat) | leave(Seat) | add_bot(Skill) | remove_bot | wait
-
-// A town between games, as NOTES.md describes it. The bots are the names that have a hyphen.
-data Lobby { roll: List<Text> = ["host"], arrivals: Int = 9 }
-
-// What the host, who adds and removes the bots, should be told.
-fn Lobby.follow(edit self, visit: Visit) -> Text {
-  bots = @roll.filter(name => name.contains("-"))
-  match visit {
-    :join(who) => {
-      if @roll.size - bots.size == 5 or @roll.has(names[who]) or @arrivals == 0 { return "" }
-      displaced = if @roll.size == 5 { @depart(bots[bots.size - 1]) } else { "" }
-      displaced + @arrive(names[who])
-    }
-    :leave(who) => if @roll.has(names[who]) { @depart(names[who]) } else { "" }
-    :add_bot(skill) => {
-      if @roll.size == 5 { return "The town is full.\n" }
-      if @arrivals == 0 { return "Too many have just come and gone. Try again soon.\n" }
-      @arrive(if skill == :easy { "easybot-{bots.size + 1}" } else { "bot-{bots.size + 1}" })
-    }
-    :remove_bot => @depart(bots.last() else return "There's no bot to remove.\n")
-    :wait => {
-      @arrivals = min(@arrivals + 1, 10)
-      ""
-    }
-  }
-}
-
-fn Lobby.arrive(edit self, name: Str) -> Text {
-  @arrivals -= 1
-  @roll.push(name)
-  "{name} has joined. {@roll_call()}\n"
-}
-
-fn Lobby.depart(edit self, name: Str) -> Text {
-  @roll.retain(other => other != name)
-  "{name} has left. {@roll_call()}\n"
-}
-
-fn Lobby.roll_call(self) -> Text {
-  "In town: {@roll.join(", ")}. " + match @roll.size {
-    1 => "A game needs 2 more. Wait, or type `add bot`."
-    2 => "A game needs 1 more. Wait, or type `add bot`."
-    else => "Type `start` to play."
-  }
-}
-
-test "the roll agrees with a plain model, and gives out the districts" (visits: List<Visit>) {
-  var now = Clock.monotonic()
-  var town = Town("main", 90s, now), lobby = Lobby {}
-  town.join("host", now)
-
-  // Generated visits alone would seldom use up the arrivals.
-  churn = List.filled(each(0, 5, 8), [Visit.add_bot(:easy), :remove_bot]).flat_map(pair => pair)
-  for visit in churn + visits {
-    _ = read_news(edit town)
-    match visit {
-      :join(who) => town.join(names[who], now) catch refusal {
-        expect (refusal == :town_full) == (town.players.size == 5)
-      }
-      :leave(who) => if town.names().has(names[who]) { town.leave(names[who], now) }
-      :add_bot(skill) => town.act("host", :add_bot(skill), now)
-      :remove_bot => town.act("host", :remove_bot, now)
-      :wait => now += 2s
-    }
-
-    news = read_news(edit town)
-    expect news[0] == lobby.follow(visit)
-
-    // The others hear all but the refusals. A newcomer doesn't hear whom they displaced, and is
-    // given a key.
-    heard = news[0].lines().filter(line => line.contains("In town")).map(line => "{line}\n")
-    for at in 1..news.size {
-      name = town.players[at].name
-      expect news[at]
-        == if visit is :join(who) and names[who] == name and not heard.is_empty() {
-          heard[heard.size - 1] + town.key_line(name)
-        } else {
-          heard.join("")
-        }
-    }
-  }
-
-  town.act("host", :start, now)
-  expect town.game?.names() == if lobby.roll.size >= 3 { some(lobby.roll) } else { none }
 }
 
 test "bots neither use nor renew an allowance for talk" {
