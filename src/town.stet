@@ -3,7 +3,7 @@
 // that hold across its methods, and each job has a part in town/.
 part town/roll, town/added_bots, town/coming_back
 part town/storms, town/clock, town/talk, town/news, town/wording
-part specs/town, secrets
+part specs/town, secrets/town
 
 import rate_limit { Bucket, BucketLimit }
 import ./bots { Skill }
