@@ -16,29 +16,30 @@ import ./outbox { Outbox, no_mail }
 import ./screens
 import ./speech { is_speech }
 
-type Player { name: Name, talk: Bucket, outbox: Outbox = Outbox {} }
+// A player who is connected, and so not a bot. `talk` is their allowance for it.
+type Person { name: Name, talk: Bucket, outbox: Outbox = Outbox {} }
 
 pub type Town {
   time_to_order: Duration,
   arrivals: Bucket,
   keys: Keyring,
   spare_talk: List<Bucket> = [],  // The allowances of those who left, which newcomers take over.
-  players: List<Player> = [],  // The people who are still connected.
+  people: List<Person> = [],  // Those who are still connected.
   roll: List<Keeper> = [],  // Those people and the bots that were added, in the order they came.
   game: Game? = none,
   deadline: MonotonicTime? = none,    // When the game next moves on by itself.
   last_break: MonotonicTime? = none,  // When a storm last broke, in this game or an earlier one.
 }
-  // No two players have the same name.
-  claim every i in 0..@players.size {
-    every j in 0..i { @players[i].name != @players[j].name }
+  // No two people have the same name.
+  claim every i in 0..@people.size {
+    every j in 0..i { @people[i].name != @people[j].name }
   }
 
   // Bots count toward the five.
   claim @roll.size <= 5
 
   // Each person is on the roll. No stand-in is, but it has room for their people to come back.
-  claim every player in @players { @roll.has(:person(player.name)) }
+  claim every person in @people { @roll.has(:person(person.name)) }
   claim @roll.count(keeper => keeper is :stand_in(_)) == 0
   claim @places_held() <= 5
 
@@ -107,14 +108,14 @@ pub fn Town.act(edit self, name: Name, action: Action, now: MonotonicTime) {
   }
 }
 
-pub fn Town.is_empty(self) -> Bool { @players.is_empty() }
+pub fn Town.is_empty(self) -> Bool { @people.is_empty() }
 
-fn Town.is_connected(self, name: Name) -> Bool { @players.any(player => player.name == name) }
+fn Town.is_connected(self, name: Name) -> Bool { @people.any(person => person.name == name) }
 
-fn Town.names(self) -> List<Text> { @players.map(player => "{player.name}") }
+fn Town.names(self) -> List<Text> { @people.map(person => "{person.name}") }
 
-fn Town.player(self, name: Name) -> edit Player {
-  @players.first_where(player => player.name == name) else panic("a player stays until they leave")
+fn Town.person(self, name: Name) -> edit Person {
+  @people.first_where(person => person.name == name) else panic("a person stays until they leave")
 }
 
 fn Town.running_game(self) -> edit Game { @game else panic("a game is under way") }

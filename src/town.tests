@@ -34,7 +34,7 @@ fn as_typed(wording: Str) -> Action {
 }
 
 fn read_news(edit town: Town) -> List<Text> {
-  town.players.map(player => copy player.name).map(name => town.take_outbox(name).text)
+  town.people.map(person => copy person.name).map(name => town.take_outbox(name).text)
 }
 
 fn Town.key_of(self, name: Name) -> Text { key_in(@keys.reminder(name)) }

@@ -14,10 +14,10 @@ spec fn Town.looks_alike(self, other: Town, viewer: Name) -> Bool {
     and @arrivals == other.arrivals
     and identical(@keys, other.keys)
     and @spare_talk == other.spare_talk
-    and players_look_alike(@players, other.players, viewer)
+    and people_look_alike(@people, other.people, viewer)
 }
 
-spec fn players_look_alike(a: [Player], b: [Player], viewer: Name) -> Bool {
+spec fn people_look_alike(a: [Person], b: [Person], viewer: Name) -> Bool {
   a.size == b.size and every at in 0..a.size {
     a[at].name == b[at].name
       and a[at].talk == b[at].talk
@@ -66,8 +66,8 @@ pub fn action_keeps_secrets(
   prove a.deadline == b.deadline
   prove a.roll == b.roll and a.arrivals == b.arrivals and a.spare_talk == b.spare_talk
   prove a.game is some(game) and b.game is some(other) and game.looks_alike(other, viewer)
-  prove a.players.size == b.players.size
-  prove every at in 0..a.players.size { a.players[at].talk == b.players[at].talk }
+  prove a.people.size == b.people.size
+  prove every at in 0..a.people.size { a.people[at].talk == b.people[at].talk }
   proof_only(a.looks_alike(b, viewer))
 }
 
@@ -86,23 +86,23 @@ fn talk_keeps_secrets(
   }
 
   // The speaker has the same place in both towns, and so the same allowance.
-  spec place = a.players.find_where(player => player.name == speaker)
-  prove place == b.players.find_where(player => player.name == speaker)
-  prove if place is some(at) { identical(a.players[at].talk, b.players[at].talk) }
+  spec place = a.people.find_where(person => person.name == speaker)
+  prove place == b.people.find_where(person => person.name == speaker)
+  prove if place is some(at) { identical(a.people[at].talk, b.people[at].talk) }
 
-  prove every at in 0..a.players.size {
-    a.players[at].name != viewer or identical(a.players[at].outbox, b.players[at].outbox)
+  prove every at in 0..a.people.size {
+    a.people[at].name != viewer or identical(a.people[at].outbox, b.people[at].outbox)
   }
 
   a.act(speaker, :say(message), now)
   b.act(speaker, :say(message), now)
-  prove a.players.size == b.players.size
-  prove place is some(at) and a.players[at].talk == b.players[at].talk
-  prove every at in 0..a.players.size { a.players[at].name == b.players[at].name }
-  prove every at in 0..a.players.size { a.players[at].name != speaker or at == place }
-  prove every at in 0..a.players.size { a.players[at].talk == b.players[at].talk }
-  prove every at in 0..a.players.size {
-    a.players[at].name != viewer or a.players[at].outbox == b.players[at].outbox
+  prove a.people.size == b.people.size
+  prove place is some(at) and a.people[at].talk == b.people[at].talk
+  prove every at in 0..a.people.size { a.people[at].name == b.people[at].name }
+  prove every at in 0..a.people.size { a.people[at].name != speaker or at == place }
+  prove every at in 0..a.people.size { a.people[at].talk == b.people[at].talk }
+  prove every at in 0..a.people.size {
+    a.people[at].name != viewer or a.people[at].outbox == b.people[at].outbox
   } by {
     cases at == place
   }
@@ -120,7 +120,7 @@ pub fn leaving_keeps_secrets(
   proved require a.looks_alike(b, viewer)
   claim result by { unfold Town.leave }
 
-  proof same_players_remain(a.players, b.players, viewer, leaver)
+  proof same_people_remain(a.people, b.people, viewer, leaver)
   prove a.awaits_other_than(leaver) == b.awaits_other_than(leaver)
   spec before = (a.running_game(), b.running_game())
 
@@ -136,7 +136,7 @@ pub fn leaving_keeps_secrets(
   }
 
   prove if a.coming_storm() is not none { a.deadline == b.deadline and a.roll == b.roll }
-  prove if a.coming_storm() is not none { players_look_alike(a.players, b.players, viewer) }
+  prove if a.coming_storm() is not none { people_look_alike(a.people, b.people, viewer) }
   proof_only(are_secrets_kept(a, b, viewer))
 }
 
@@ -178,7 +178,7 @@ pub fn joining_keeps_secrets(
     a.running_game().view(viewer) == b.running_game().view(viewer)
   }
 
-  prove players_look_alike(a.players, b.players, viewer) by {
+  prove people_look_alike(a.people, b.people, viewer) by {
     if refusal is none { same_return_is_told(towns, (a, b), viewer, visitor, now) }
   }
 
@@ -192,14 +192,14 @@ proof fn same_return_is_told(
   visitor: Name,
   now: MonotonicTime,
 ) {
-  require players_look_alike(before.0.players, before.1.players, viewer)
+  require people_look_alike(before.0.people, before.1.people, viewer)
   require before.0.spare_talk == before.1.spare_talk
   require after.0.tells_of_return(before.0, visitor, now)
   require after.1.tells_of_return(before.1, visitor, now)
   require after.0.news_of_return(visitor, now) == after.1.news_of_return(visitor, now)
   require visitor != viewer or after.0.situation(viewer, now) == after.1.situation(viewer, now)
 
-  claim players_look_alike(after.0.players, after.1.players, viewer)
+  claim people_look_alike(after.0.people, after.1.people, viewer)
 }
 
 fn try_to_join(edit town: Town, name: Name, key: Text?, now: MonotonicTime) -> Refusal? {
@@ -214,7 +214,7 @@ pub fn upkeep_keeps_secrets(
   edit a: Town,
   edit b: Town,
   viewer: Name,
-  player: Name,
+  person: Name,
   upkeep: Upkeep,
   now: MonotonicTime,
 ) -> ProofOnly<Bool> fails nothing {
@@ -228,11 +228,11 @@ pub fn upkeep_keeps_secrets(
       b.keep_time(now)
     }
     :tell(text) => {
-      a.tell(player, text)
-      b.tell(player, text)
+      a.tell(person, text)
+      b.tell(person, text)
     }
     :take_outbox => {
-      is_same_reply = a.take_outbox(player) == b.take_outbox(player) or player != viewer
+      is_same_reply = a.take_outbox(person) == b.take_outbox(person) or person != viewer
     }
   }
 
@@ -267,30 +267,30 @@ pub fn order_keeps_secrets(
   _ = game_b.give_order(actor, in_b.0, in_b.1) catch _ {}
   prove game_a.looks_alike(game_b, viewer)
   prove a.names() == b.names()
-  proof same_players_are_awaited(game_a, game_b, viewer, a.names())
+  proof same_people_are_awaited(game_a, game_b, viewer, a.names())
 
   a.act(actor, :order(in_a.0, in_a.1), now)
   b.act(actor, :order(in_b.0, in_b.1), now)
   prove (a.coming_storm() is none) == (b.coming_storm() is none)
   prove if a.coming_storm() is not none { a.running_game().looks_alike(b.running_game(), viewer) }
-  prove if a.coming_storm() is not none { players_look_alike(a.players, b.players, viewer) }
+  prove if a.coming_storm() is not none { people_look_alike(a.people, b.people, viewer) }
   proof_only(are_secrets_kept(a, b, viewer))
 }
 
-proof fn same_players_remain(a: [Player], b: [Player], viewer: Name, leaver: Name) {
-  require players_look_alike(a, b, viewer)
-  claim players_look_alike(
-    a.filter(player => player.name != leaver),
-    b.filter(player => player.name != leaver),
+proof fn same_people_remain(a: [Person], b: [Person], viewer: Name, leaver: Name) {
+  require people_look_alike(a, b, viewer)
+  claim people_look_alike(
+    a.filter(person => person.name != leaver),
+    b.filter(person => person.name != leaver),
     viewer,
   )
 
   if a.size > 0 {
-    same_players_remain(a[..a.size - 1], b[..b.size - 1], viewer, leaver)
+    same_people_remain(a[..a.size - 1], b[..b.size - 1], viewer, leaver)
   }
 }
 
-proof fn same_players_are_awaited(a: Game, b: Game, viewer: Name, names: [Text]) {
+proof fn same_people_are_awaited(a: Game, b: Game, viewer: Name, names: [Text]) {
   require a.looks_alike(b, viewer)
   claim names.filter(name => not a.has_order_from(name))
     == names.filter(name => not b.has_order_from(name))

@@ -10,13 +10,13 @@ spec fn Town.coming_storm(self) -> Int? {
 spec fn Town.awaits_other_than(self, name: Name?) -> Bool {
   @game is some(game)
     and game.is_planning()
-    and any player in @players { name != player.name and not game.has_order_from(player.name) }
+    and any person in @people { name != person.name and not game.has_order_from(person.name) }
 }
 
 spec fn Town.awaits_someone(self) -> Bool { @awaits_other_than(none) }
 
 spec fn Town.waits_only_for_people(self) -> Bool {
-  if @coming_storm() is not none and @players.size > 0 { @awaits_someone() }
+  if @coming_storm() is not none and @people.size > 0 { @awaits_someone() }
 }
 
 // If a storm has broken since `before`, it was waiting for nobody but the one who has just acted.
@@ -71,7 +71,7 @@ spec fn Town.ousts_nobody(self, before: Town) -> Bool {
     game.players == was.players or every seat, keeper in was.players {
       game.players.get(seat) == keeper
         or keeper is :stand_in(_)
-        or (keeper is :person(name) and every player in @players { player.name != name })
+        or (keeper is :person(name) and every person in @people { person.name != name })
     }
   }
 }
@@ -85,7 +85,7 @@ spec fn Town.keeps_stand_ins(self, before: Town) -> Bool {
 }
 
 // The text has been added to the player's outbox, if there was room, and that's all.
-spec fn is_told(before: Player, text: Str, after: Player) -> Bool {
+spec fn is_told(before: Person, text: Str, after: Person) -> Bool {
   after.name == before.name
     and after.talk == before.talk
     and after.outbox.mail() == before.outbox.mail().plus(text)
@@ -95,9 +95,9 @@ spec fn is_told(before: Player, text: Str, after: Player) -> Bool {
 // briefing, and nothing else, unless they have fallen too far behind.
 spec fn Town.tells_only_briefings(self, before: Town, news: Str, now: MonotonicTime) -> Bool {
   if before.coming_storm() is none and @coming_storm() is not none {
-    @players.size == before.players.size and every at, was in before.players {
-      outbox = @players[at].outbox
-      @players[at].name == was.name
+    @people.size == before.people.size and every at, was in before.people {
+      outbox = @people[at].outbox
+      @people[at].name == was.name
         and (outbox.is_last or outbox.text == was.outbox.text + news + @situation(was.name, now))
     }
   }
@@ -107,22 +107,22 @@ spec fn Town.tells_only_briefings(self, before: Town, news: Str, now: MonotonicT
 // unless they have fallen too far behind. They take over a leaver's allowance for talk.
 spec fn Town.tells_of_return(self, before: Town, name: Name, now: MonotonicTime) -> Bool {
   news = @news_of_return(name, now)
-  @players.size == before.players.size + 1
-    and (every at, was in before.players { is_told(was, news, @players[at]) })
-    and @players[before.players.size].name == name
-    and @players[before.players.size].talk
+  @people.size == before.people.size + 1
+    and (every at, was in before.people { is_told(was, news, @people[at]) })
+    and @people[before.people.size].name == name
+    and @people[before.people.size].talk
       == (before.spare_talk.last() else Bucket.full(talk_limit, now))
-    and @players[before.players.size].outbox.mail()
+    and @people[before.people.size].outbox.mail()
       == no_mail().plus(news).plus(@situation(name, now))
 }
 
 // All that the other players have been told since `before` is plainly the speaker's, unless it's
 // that they have fallen too far behind.
 spec fn Town.tells_others_only_speech(self, before: Town, speaker: Name) -> Bool {
-  @players.size == before.players.size and every at, was in before.players {
-    (earlier, text) = (was.outbox.text, @players[at].outbox.text)
+  @people.size == before.people.size and every at, was in before.people {
+    (earlier, text) = (was.outbox.text, @people[at].outbox.text)
     was.name == speaker
-      or @players[at].outbox.mail() == was.outbox.mail().cut_off()
+      or @people[at].outbox.mail() == was.outbox.mail().cut_off()
       or (text.starts_with(earlier) and is_speech(text.bytes[earlier.size..], speaker))
   }
 }

@@ -28,8 +28,8 @@ fn Town.news_of_return(self, name: Name, now: MonotonicTime) -> Text {
 fn Town.show_key(edit self, owner: Name) {
   // It reads only this person's key, and nobody else is told anything.
   claim before Keyring.reminder(_, whose) { whose == owner }
-  claim @players.size == (old @players).size
-  claim every at, was in old @players { was.name == owner or @players[at] == was }
+  claim @people.size == (old @people).size
+  claim every at, was in old @people { was.name == owner or @people[at] == was }
 
   @tell(owner, @keys.reminder(owner))
 }

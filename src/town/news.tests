@@ -75,7 +75,7 @@ test "whatever anyone does, a person keeps their key, and nobody else is shown i
   for _ in 0..20 {
     for nuisance in routine {
       do_nuisance(edit town, nuisance, now)
-      people = town.players.map(player => copy player.name)
+      people = town.people.map(person => copy person.name)
       for name in people { owners[town.key_of(name)] = name }
       for at, news in read_news(edit town) {
         expect owners.all((key, owner) => owner == people[at] or not news.contains(key))

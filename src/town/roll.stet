@@ -25,11 +25,11 @@ pub fn Town.join(edit self, name: Name, now: MonotonicTime, key: Text? = none) f
 
   // A refusal displaces no bot.
   claim if fails {
-    @roll == old @roll and @players == old @players and @game == old @game
+    @roll == old @roll and @people == old @people and @game == old @game
   }
 
   // Whoever joins, those who are here keep their keys, and no deadline moves.
-  claim every player in old @players { @keys.has_same_key(old @keys, player.name) }
+  claim every person in old @people { @keys.has_same_key(old @keys, person.name) }
   claim @deadline == old @deadline
 
   // A refusal over a key, or over an old connection, doesn't even use an arrival.
@@ -37,7 +37,7 @@ pub fn Town.join(edit self, name: Name, now: MonotonicTime, key: Text? = none) f
 
   // Nobody gets in under the name of someone who's still connected.
   claim if succeeds {
-    every player in old @players { player.name != name }
+    every person in old @people { person.name != name }
   }
 
   // Someone who gets into a game takes over from their own stand-in, and displaces nobody.
@@ -53,7 +53,7 @@ pub fn Town.join(edit self, name: Name, now: MonotonicTime, key: Text? = none) f
     succeeds
       or fails :too_busy
       or not (old @keys).is_key_of(name, key)
-      or any player in old @players { player.name == name }
+      or any person in old @people { person.name == name }
   }
 
   if @game is not none { return @come_back(name, key, now) }
@@ -71,7 +71,7 @@ fn Town.admit(edit self, name: Name, now: MonotonicTime) {
   proved require not @is_connected(name) and @places_held() < 5
 
   talk = @spare_talk.pop() else Bucket.full(talk_limit, now)
-  @players.push(Player { name, talk })
+  @people.push(Person { name, talk })
   @roll.push(:person(name))
 }
 
@@ -83,7 +83,7 @@ fn Town.announce_arrival(edit self, name: Str, now: MonotonicTime) {
 
 pub fn Town.leave(edit self, name: Name, now: MonotonicTime) {
   // It lets nobody in, and moves no deadline unless it breaks a storm.
-  claim @players.all(player => (old self).is_connected(player.name))
+  claim @people.all(person => (old self).is_connected(person.name))
   claim @coming_storm() != (old self).coming_storm() or @deadline == old @deadline
 
   claim @has_waited_for_others(old self, name)
@@ -106,18 +106,18 @@ pub fn Town.leave(edit self, name: Name, now: MonotonicTime) {
 fn Town.give_up_place(edit self, name: Name) {
   claim @ousts_nobody(old self) and @carries_on_game(old self)
   claim @awaits_someone() == (old self).awaits_other_than(name)
-  claim @players == (old @players).filter(player => player.name != name)
+  claim @people == (old @people).filter(person => person.name != name)
   claim @roll == (old @roll).filter(keeper => not keeper.is_person(name))
-  claim (old @players).find_where(player => player.name == name) is some(at)
-    and @spare_talk == old @spare_talk + [(old @players)[at].talk]
+  claim (old @people).find_where(person => person.name == name) is some(at)
+    and @spare_talk == old @spare_talk + [(old @people)[at].talk]
   claim if old @game is some(was) {
     @game is some(game) and game.hands_over(was, name)
   } else {
     @game is none
   }
 
-  @spare_talk.push(@player(name).talk)
-  @players.retain(player => player.name != name)
+  @spare_talk.push(@person(name).talk)
+  @people.retain(person => person.name != name)
   @roll.retain(keeper => not keeper.is_person(name))
   if edit @game is some(game) { game.hand_to_stand_in(name) }
 }

@@ -59,7 +59,7 @@ test "the roll agrees with a plain model, and gives out the districts" (visits: 
     _ = read_news(edit town)
     match visit {
       :join(who) => town.join(names[who], now) catch refusal {
-        expect (refusal == :town_full) == (town.players.size == 5)
+        expect (refusal == :town_full) == (town.people.size == 5)
       }
       :leave(who) => if town.names().has(names[who]) { town.leave(names[who], now) }
       :add_bot(skill) => town.act("host", :add_bot(skill), now)
@@ -74,7 +74,7 @@ test "the roll agrees with a plain model, and gives out the districts" (visits: 
     // given a key.
     heard = news[0].lines().filter(line => line.contains("In town")).map(line => "{line}\n")
     for at in 1..news.size {
-      name = town.players[at].name
+      name = town.people[at].name
       expect news[at]
         == if visit is :join(who) and names[who] == name and not heard.is_empty() {
           heard[heard.size - 1] + town.key_line(name)

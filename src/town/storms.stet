@@ -21,13 +21,13 @@ fn Town.start(edit self, name: Name, now: MonotonicTime) {
 
 fn Town.forecast_storm(edit self, now: MonotonicTime) {
   // Each player is sent their own briefing, and nothing else.
-  claim @players.size == (old @players).size
-  claim every at, was in old @players { is_told(was, @situation(was.name, now), @players[at]) }
+  claim @people.size == (old @people).size
+  claim every at, was in old @people { is_told(was, @situation(was.name, now), @people[at]) }
 
   @running_game().forecast_storm()
   @deadline = now + @time_to_order
-  briefings = @players.map(player => @situation(player.name, now))
-  for at, edit player in @players { player.outbox.add(briefings[at]) }
+  briefings = @people.map(person => @situation(person.name, now))
+  for at, edit person in @people { person.outbox.add(briefings[at]) }
 }
 
 // The others hear only that a player has given an order, and not if they change it.
@@ -55,8 +55,8 @@ fn Town.give_order(edit self, name: Name, verb: Str, target: Str, now: Monotonic
 fn Town.yet_to_order(self) -> List<Text> { @running_game().yet_to_order(@names()) }
 
 fn Town.break_storm_if_all_ordered(edit self, now: MonotonicTime) {
-  claim @players.size == (old @players).size
-  claim every at, was in old @players { @players[at].name == was.name }
+  claim @people.size == (old @people).size
+  claim every at, was in old @people { @people[at].name == was.name }
   claim if old @game is some(was) and @game is some(game) { game.players == was.players }
   claim (@coming_storm() is not none) == (old self).awaits_someone()
   claim if (old self).coming_storm() is not none and (old self).yet_to_order().is_empty() {
@@ -74,7 +74,7 @@ fn Town.break_storm_if_all_ordered(edit self, now: MonotonicTime) {
 fn Town.break_storm(edit self, now: MonotonicTime) {
   // This reveals the secrets, so nobody can bring it on while another still has time to order.
   proved require (@deadline is some(due) and now >= due)
-    or (@game is some(planned) and every player in @players { planned.has_ordered(player.name) })
+    or (@game is some(planned) and every person in @people { planned.has_ordered(person.name) })
   claim @carries_on_game(old self)
   claim @last_break == now
 
@@ -82,9 +82,9 @@ fn Town.break_storm(edit self, now: MonotonicTime) {
   @last_break = now
   @deadline = now + pause
   game = @running_game()
-  for edit player in @players {
-    player.outbox.add("\n=== Storm {game.storm} breaks ===\n")
-    player.outbox.add(screens.aftermath(report, game.seat(player.name), game.names(), game.totals))
+  for edit person in @people {
+    person.outbox.add("\n=== Storm {game.storm} breaks ===\n")
+    person.outbox.add(screens.aftermath(report, game.seat(person.name), game.names(), game.totals))
   }
 
   if game.is_over() { return @end_game(now) }

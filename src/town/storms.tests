@@ -72,7 +72,7 @@ fn leave(edit town: Town, edit model: Model, seat: Seat, now: MonotonicTime) {
 
 fn expect_unchanged(town: Town, before: Town, now: MonotonicTime) {
   expect town.game == before.game and town.roll == before.roll and town.names() == before.names()
-  expect town.players.all(player => player.outbox.text.is_empty())
+  expect town.people.all(person => person.outbox.text.is_empty())
   expect town.arrivals.remaining(arrival_limit, now)
     == before.arrivals.remaining(arrival_limit, now)
 }
