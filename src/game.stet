@@ -9,59 +9,59 @@ import ./weather
 
 pub const storms_per_game = 5
 
-// `players` has one for each district. `storm` counts from 1. There are no `plans` between a
+// `keepers` has one for each district. `storm` counts from 1. There are no `plans` between a
 // storm's breaking and the next one's forecast.
 pub type Game {
-  pub readonly players: List<Keeper>,
+  pub readonly keepers: List<Keeper>,
   pub readonly totals: List<Score>,
   pub readonly storm: Int = 0,
   plans: Plans? = none,
 }
-  claim min_districts <= @players.size <= max_districts and @totals.size == @players.size
+  claim min_districts <= @keepers.size <= max_districts and @totals.size == @keepers.size
 
   // Nobody changes district, and nothing but a storm changes the scores.
   claim every method { @keeps_districts(old self) }
-  claim every method except [hand_to_stand_in, hand_back] { @players == old @players }
+  claim every method except [hand_to_stand_in, hand_back] { @keepers == old @keepers }
   claim every method except [break_storm] { @totals == old @totals }
 
   // No storm is ever waiting for a bot's order.
   claim if @plans is some(plans) {
-    every seat, player in @players { player is :person(_) or plans.has_order_from(seat) }
+    every seat, keeper in @keepers { keeper is :person(_) or plans.has_order_from(seat) }
   }
 
   // A person's district never has a bot's order.
   claim if @plans is some(plans) {
-    every seat, player in @players { player is not :person(_) or not plans.has_bots_order(seat) }
+    every seat, keeper in @keepers { keeper is not :person(_) or not plans.has_bots_order(seat) }
   }
 
-// Each district has the player that it had, or has passed between a person and their own stand-in.
+// Each district has the keeper that it had, or has passed between a person and their own stand-in.
 pub spec fn Game.keeps_districts(self, before: Game) -> Bool {
-  @players.size == before.players.size and every seat, was in before.players {
-    @players[seat] == was
-      or (was is :person(name) and @players[seat] == :stand_in(name))
-      or (was is :stand_in(name) and @players[seat] == :person(name))
+  @keepers.size == before.keepers.size and every seat, was in before.keepers {
+    @keepers[seat] == was
+      or (was is :person(name) and @keepers[seat] == :stand_in(name))
+      or (was is :stand_in(name) and @keepers[seat] == :person(name))
   }
 }
 
-pub spec fn Game.stand_ins(self) -> Int { @players.count(player => player is :stand_in(_)) }
+pub spec fn Game.stand_ins(self) -> Int { @keepers.count(keeper => keeper is :stand_in(_)) }
 
 pub table Refusal | advice: Str {
   between_storms  | "Too late: that storm has broken. Wait for the next forecast."
   no_such_order   | "That isn't one of your orders. Type `look` to see them."
 }
 
-pub fn Game.new(take players: List<Keeper>) -> Game {
-  require min_districts <= players.size <= max_districts
+pub fn Game.new(take keepers: List<Keeper>) -> Game {
+  require min_districts <= keepers.size <= max_districts
   claim every total in result.totals { total.points == 0 and total.flooded == 0 }
 
-  Game { totals: List.filled(players.size, Score {}), players }
+  Game { totals: List.filled(keepers.size, Score {}), keepers: keepers }
 }
 
-pub fn Game.seat(self, player: Str) -> Seat {
-  @players.find_where(it => it.is_person(player)) else panic("each person has a district")
+pub fn Game.seat(self, name: Str) -> Seat {
+  @keepers.find_where(it => it.is_person(name)) else panic("each person has a district")
 }
 
-pub fn Game.names(self) -> List<Text> { @players.map(player => player.name()) }
+pub fn Game.labels(self) -> List<Text> { @keepers.map(keeper => keeper.label()) }
 
 pub fn Game.is_planning(self) -> Bool { @plans is not none }
 
@@ -71,16 +71,16 @@ pub fn Game.forecast_storm(edit self) {
   require not @is_planning() and not @is_over()
 
   // No bot gives an order for a person.
-  claim every player: Text { not @has_order_from(player) }
+  claim every name: Text { not @has_order_from(name) }
 
-  var plans = Plans(weather.deal(@players.size))
-  for seat in 0..@players.size {
+  var plans = Plans(weather.deal(@keepers.size))
+  for seat in 0..@keepers.size {
     // So far, just the bots before this seat have given orders.
-    invariant every at, player in @players {
-      plans.has_order_from(at) == (at < seat and player is not :person(_))
+    invariant every at, keeper in @keepers {
+      plans.has_order_from(at) == (at < seat and keeper is not :person(_))
     }
 
-    consult_bot(@players, seat, edit plans)
+    consult_bot(@keepers, seat, edit plans)
   }
 
   @storm += 1
@@ -88,27 +88,27 @@ pub fn Game.forecast_storm(edit self) {
 }
 
 // A bot takes this person's district until the game ends or they come back.
-pub fn Game.hand_to_stand_in(edit self, player: Str) {
-  claim @hands_over(old self, player)
+pub fn Game.hand_to_stand_in(edit self, name: Str) {
+  claim @hands_over(old self, name)
   claim @stand_ins() == (old self).stand_ins() + 1
   claim every other: Text {
-    other == player or @has_order_from(other) == (old self).has_order_from(other)
+    other == name or @has_order_from(other) == (old self).has_order_from(other)
   }
 
-  seat = @seat(player)
-  @players[seat] = :stand_in(player)
-  if edit @plans is some(plans) { consult_bot(@players, seat, edit plans) }
+  seat = @seat(name)
+  @keepers[seat] = :stand_in(name)
+  if edit @plans is some(plans) { consult_bot(@keepers, seat, edit plans) }
 }
 
 // The player's district has gone to their stand-in, with an order for any coming storm. If the
 // player had given one, it stands.
-pub spec fn Game.hands_over(self, before: Game, player: Str) -> Bool {
-  before.players.find_where(it => it.is_person(player)) is some(seat)
+pub spec fn Game.hands_over(self, before: Game, name: Str) -> Bool {
+  before.keepers.find_where(it => it.is_person(name)) is some(seat)
     and @storm == before.storm
     and @totals == before.totals
-    and @players.size == before.players.size
-    and @players[seat] == :stand_in(player)
-    and (every other, was in before.players { other == seat or @players[other] == was })
+    and @keepers.size == before.keepers.size
+    and @keepers[seat] == :stand_in(name)
+    and (every other, was in before.keepers { other == seat or @keepers[other] == was })
     and if before.plans is some(planned) {
       @plans is some(plans) and plans.fills_in(planned, seat)
     } else {
@@ -116,29 +116,27 @@ pub spec fn Game.hands_over(self, before: Game, player: Str) -> Bool {
     }
 }
 
-pub fn Game.has_stand_in_for(self, player: Str) -> Bool {
-  @players.any(it => it.stands_in_for(player))
-}
+pub fn Game.has_stand_in_for(self, name: Str) -> Bool { @keepers.any(it => it.stands_in_for(name)) }
 
 // This person takes their district back from their stand-in, which takes back any order of its own.
-pub fn Game.hand_back(edit self, player: Str) {
-  claim @hands_back(old self, player)
+pub fn Game.hand_back(edit self, name: Str) {
+  claim @hands_back(old self, name)
   claim @stand_ins() == (old self).stand_ins() - 1
 
-  seat = @players.find_where(it => it.stands_in_for(player)) else panic("they have a stand-in")
-  @players[seat] = :person(player)
+  seat = @keepers.find_where(it => it.stands_in_for(name)) else panic("they have a stand-in")
+  @keepers[seat] = :person(name)
   if edit @plans is some(plans) { plans.withdraw_bots_order(seat) }
 }
 
 // The player has the district that their stand-in had, without any order that the stand-in gave.
 // No score, other order or other district has changed.
-pub spec fn Game.hands_back(self, before: Game, player: Str) -> Bool {
-  before.players.find_where(it => it.stands_in_for(player)) is some(seat)
+pub spec fn Game.hands_back(self, before: Game, name: Str) -> Bool {
+  before.keepers.find_where(it => it.stands_in_for(name)) is some(seat)
     and @storm == before.storm
     and @totals == before.totals
-    and @players.size == before.players.size
-    and @players[seat] == :person(player)
-    and (every other, was in before.players { other == seat or @players[other] == was })
+    and @keepers.size == before.keepers.size
+    and @keepers[seat] == :person(name)
+    and (every other, was in before.keepers { other == seat or @keepers[other] == was })
     and if before.plans is some(planned) {
       @plans is some(plans) and plans.withdraws(planned, seat)
     } else {
@@ -148,19 +146,19 @@ pub spec fn Game.hands_back(self, before: Game, player: Str) -> Bool {
 
 // A person who drops and is back before the storm breaks finds the game just as they left it, with
 // the same forecast, and their own order or none. Nothing calls this.
-pub fn dropping_costs_nothing(edit game: Game, player: Str) -> Bool {
-  require not game.has_stand_in_for(player)
+pub fn dropping_costs_nothing(edit game: Game, name: Str) -> Bool {
+  require not game.has_stand_in_for(name)
   claim result
 
   before = copy game
-  game.hand_to_stand_in(player)
-  game.hand_back(player)
+  game.hand_to_stand_in(name)
+  game.hand_back(name)
   game == before
 }
 
 // If a bot has this district, and the coming storm has no order from it yet, the bot gives one.
-fn consult_bot(players: [Keeper], seat: Seat, edit plans: Plans) {
-  claim if players[seat] is :person(_) {
+fn consult_bot(keepers: [Keeper], seat: Seat, edit plans: Plans) {
+  claim if keepers[seat] is :person(_) {
     plans == old plans
   } else {
     plans.fills_in(old plans, seat)
@@ -170,35 +168,35 @@ fn consult_bot(players: [Keeper], seat: Seat, edit plans: Plans) {
   claim before bots.choose(_, view) { view == (old plans).view(seat) }
   claim plans == old plans or (last bots.choose returned order and plans.view(seat).order == order)
 
-  skill = players[seat].skill() else return
+  skill = keepers[seat].skill() else return
   if plans.has_ordered(seat) { return }
   plans.give(seat, bots.choose(skill, plans.view(seat)), is_from_bot: true)
 }
 
-pub fn Game.view(self, player: Str) -> View? { @plans?.view(@seat(player)) }
+pub fn Game.view(self, name: Str) -> View? { @plans?.view(@seat(name)) }
 
-pub fn Game.has_ordered(self, player: Str) -> Bool { @plans?.has_ordered(@seat(player)) == true }
+pub fn Game.has_ordered(self, name: Str) -> Bool { @plans?.has_ordered(@seat(name)) == true }
 
-pub fn Game.yet_to_order(self, players: [Text]) -> List<Text> {
-  claim result == players.filter(player => not @has_order_from(player))
+pub fn Game.yet_to_order(self, names: [Text]) -> List<Text> {
+  claim result == names.filter(name => not @has_order_from(name))
 
-  players.filter(player => not @has_ordered(player))
+  names.filter(name => not @has_ordered(name))
 }
 
-pub spec fn Game.has_order_from(self, player: Str) -> Bool {
+pub spec fn Game.has_order_from(self, name: Str) -> Bool {
   @plans is some(plans)
-    and @players.find_where(it => it.is_person(player)) is some(seat)
+    and @keepers.find_where(it => it.is_person(name)) is some(seat)
     and plans.has_order_from(seat)
 }
 
 // Both are waiting for a storm, and they differ at most in other players' secrets.
 pub spec fn Game.looks_alike(self, other: Game, viewer: Str) -> Bool {
-  @players == other.players
+  @keepers == other.keepers
     and @totals == other.totals
     and @storm == other.storm
     and @plans is some(plans)
     and other.plans is some(other_plans)
-    and plans.look_alike(other_plans, @players, viewer)
+    and plans.look_alike(other_plans, @keepers, viewer)
 }
 
 // Whichever orders the stand-ins give, the viewer can't tell the games apart.
@@ -215,31 +213,26 @@ pub proof fn stand_ins_look_alike(
 }
 
 // Nor can they once someone has come back, even if that's the viewer.
-pub proof fn returns_look_alike(
-  before: (Game, Game),
-  after: (Game, Game),
-  viewer: Str,
-  player: Str,
-) {
+pub proof fn returns_look_alike(before: (Game, Game), after: (Game, Game), viewer: Str, name: Str) {
   require before.0.looks_alike(before.1, viewer)
-  require after.0.hands_back(before.0, player) and after.1.hands_back(before.1, player)
+  require after.0.hands_back(before.0, name) and after.1.hands_back(before.1, name)
 
   claim after.0.looks_alike(after.1, viewer)
 }
 
 // Whether these words name one of this player's orders.
-pub spec fn Game.is_order(self, player: Str, verb: Str, target: Str) -> Bool {
-  @players.find_where(it => it.is_person(player)) is some(seat)
-    and orders.find(verb, target, seat, @players.size) is not none
+pub spec fn Game.is_order(self, name: Str, verb: Str, target: Str) -> Bool {
+  @keepers.find_where(it => it.is_person(name)) is some(seat)
+    and orders.find(verb, target, seat, @keepers.size) is not none
 }
 
 // Returns the order's full wording.
-pub fn Game.give_order(edit self, player: Str, verb: Str, target: Str) -> Text fails Refusal {
-  seat = @seat(player)
+pub fn Game.give_order(edit self, name: Str, verb: Str, target: Str) -> Text fails Refusal {
+  seat = @seat(name)
   edit plans = @plans else fail Refusal.between_storms
-  order = orders.find(verb, target, seat, @players.size) else fail Refusal.no_such_order
+  order = orders.find(verb, target, seat, @keepers.size) else fail Refusal.no_such_order
   plans.give(seat, order)
-  order.wording(seat, @players.size)
+  order.wording(seat, @keepers.size)
 }
 
 pub fn Game.break_storm(edit self) -> Report {

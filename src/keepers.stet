@@ -5,8 +5,8 @@ import ./bots { Skill }
 // left.
 pub type Keeper = person(Text) | bot(Skill, number: Int) | stand_in(Text)
 
-// What screens call it. Only a person's name is all letters and digits.
-pub fn Keeper.name(self) -> Text {
+// What screens call it. Only a person's label is all letters and digits.
+pub fn Keeper.label(self) -> Text {
   match self {
     :person(name) => name
     :bot(:sharp, number) => "bot-{number}"

@@ -83,13 +83,13 @@ pub spec fn Plans.fills_in(self, before: Plans, seat: Int) -> Bool {
 
 // The two differ at most in the secrets of the districts that aren't this player's, and in any
 // order that their stand-in gave.
-pub spec fn Plans.look_alike(self, other: Plans, players: [Keeper], viewer: Str) -> Bool {
+pub spec fn Plans.look_alike(self, other: Plans, keepers: [Keeper], viewer: Str) -> Bool {
   @forecast.town == other.forecast.town
-    and players.size == @orders.size
-    and every seat in 0..players.size {
+    and keepers.size == @orders.size
+    and every seat in 0..keepers.size {
       (@orders[seat] is none) == (other.orders[seat] is none)
         and @is_from_bot[seat] == other.is_from_bot[seat]
-        and if players[seat].is_person(viewer) or players[seat].stands_in_for(viewer) {
+        and if keepers[seat].is_person(viewer) or keepers[seat].stands_in_for(viewer) {
           @forecast.rain[seat] == other.forecast.rain[seat]
             and (@is_from_bot[seat] or @orders[seat] == other.orders[seat])
         }

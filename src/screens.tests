@@ -2,7 +2,7 @@ import ./drains { Drains, Rain }
 import ./plans { Plans }
 import ./weather { Forecast }
 
-const players: List<Text> = ["ann", "bob", "cat"]
+const labels: List<Text> = ["ann", "bob", "cat"]
 
 fn planned() -> Plans {
   var plans = Plans(Forecast {
@@ -20,7 +20,7 @@ fn planned() -> Plans {
 }
 
 test "a briefing has the player's forecast and what each order would do" {
-  expect briefing(planned().view(0), players).lines()[11..] == [
+  expect briefing(planned().view(0), labels).lines()[11..] == [
     "Your secret forecast: 6 units on Alder Hill, 3 on Alder Quay. Choose one order:",
     "  clear birch    main to Birch Quay (bob): 2 -> 8",
     "  clear cedar    main to Cedar Quay (cat): 3 -> 8",
@@ -34,7 +34,7 @@ test "a briefing has the player's forecast and what each order would do" {
 
 test "the aftermath reveals the orders, names the flooded streets and accounts for the rain" {
   totals = [Score { points: 2 }, Score { points: 0 }, Score { points: 1 }]
-  expect aftermath(planned().break_storm(), 0, players, totals).lines()[13..] == [
+  expect aftermath(planned().break_storm(), 0, labels, totals).lines()[13..] == [
     "District  Player  Rain  Order        Flood  Points",
     "Alder     ann     6+3   close birch  0      2",
     "Birch     bob     9+2   weigh quay   2      0",
@@ -47,5 +47,5 @@ test "the aftermath reveals the orders, names the flooded streets and accounts f
 
 test "a shared win names each winner" {
   totals = [Score { points: 2 }, Score { points: 1 }, Score { points: 2 }]
-  expect winners(players, totals) == "The game goes to Alder (ann) and Cedar (cat).\n"
+  expect winners(labels, totals) == "The game goes to Alder (ann) and Cedar (cat).\n"
 }

@@ -68,8 +68,8 @@ spec fn Town.carries_on_game(self, before: Town) -> Bool {
 
 spec fn Town.ousts_nobody(self, before: Town) -> Bool {
   if before.game is some(was) and @game is some(game) {
-    game.players == was.players or every seat, keeper in was.players {
-      game.players.get(seat) == keeper
+    game.keepers == was.keepers or every seat, keeper in was.keepers {
+      game.keepers.get(seat) == keeper
         or keeper is :stand_in(_)
         or (keeper is :person(name) and every person in @people { person.name != name })
     }
@@ -78,8 +78,8 @@ spec fn Town.ousts_nobody(self, before: Town) -> Bool {
 
 spec fn Town.keeps_stand_ins(self, before: Town) -> Bool {
   if before.game is some(was) and @game is some(game) {
-    game.players == was.players or every seat, keeper in was.players {
-      keeper is not :stand_in(_) or game.players.get(seat) == keeper
+    game.keepers == was.keepers or every seat, keeper in was.keepers {
+      keeper is not :stand_in(_) or game.keepers.get(seat) == keeper
     }
   }
 }

@@ -10,7 +10,7 @@ fn Town.add_bot(edit self, name: Name, skill: Skill, now: MonotonicTime) {
 
   bot = Keeper.bot(skill, @roll.count(keeper => keeper is :bot(_, _)) + 1)
   @roll.push(bot)
-  @announce_arrival(bot.name(), now)
+  @announce_arrival(bot.label(), now)
 }
 
 fn Town.remove_bot(edit self, name: Name, now: MonotonicTime) {
@@ -25,5 +25,5 @@ fn Town.newest_bot(self) -> Int? { @roll.find_last_where(keeper => keeper is :bo
 // Only the newest ever leaves, so the others keep their numbers.
 fn Town.dismiss_newest_bot(edit self, now: MonotonicTime) {
   bot = @roll.remove(@newest_bot() else panic("the town has a bot"))
-  @tell_everyone("{bot.name()} has left. {@roll_call(now)}\n")
+  @tell_everyone("{bot.label()} has left. {@roll_call(now)}\n")
 }

@@ -25,7 +25,7 @@ test "a district keeps its scores under a stand-in, who can win and is gone for 
 
   town.join("bob", now + 100s)
   town.act("bob", :start, now + 100s)
-  expect town.running_game().names() == ["ann", "cat", "dan", "bob"]
+  expect town.running_game().labels() == ["ann", "cat", "dan", "bob"]
 }
 
 test "a player who comes back for the last storm wins under their own name" {

@@ -49,7 +49,7 @@ pub fn Town.join(edit self, name: Name, now: MonotonicTime, key: Text? = none) f
   claim if succeeds and old @game is not none { @tells_of_return(old self, name, now) }
 
   // Only a lack of arrivals keeps out someone who has left, has a stand-in and gives their key.
-  claim if old @game is some(was) and was.players.has(:stand_in(name)) {
+  claim if old @game is some(was) and was.keepers.has(:stand_in(name)) {
     succeeds
       or fails :too_busy
       or not (old @keys).is_key_of(name, key)
@@ -77,8 +77,8 @@ fn Town.admit(edit self, name: Name, now: MonotonicTime) {
 
 fn Town.is_full(self) -> Bool { @roll.size >= max_districts }
 
-fn Town.announce_arrival(edit self, name: Str, now: MonotonicTime) {
-  @tell_everyone("{name} has joined. {@roll_call(now)}\n")
+fn Town.announce_arrival(edit self, label: Str, now: MonotonicTime) {
+  @tell_everyone("{label} has joined. {@roll_call(now)}\n")
 }
 
 pub fn Town.leave(edit self, name: Name, now: MonotonicTime) {

@@ -85,5 +85,5 @@ test "the roll agrees with a plain model, and gives out the districts" (visits: 
   }
 
   town.act("host", :start, now)
-  expect town.game?.names() == if lobby.roll.size >= 3 { some(lobby.roll) } else { none }
+  expect town.game?.labels() == if lobby.roll.size >= 3 { some(lobby.roll) } else { none }
 }

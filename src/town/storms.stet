@@ -57,7 +57,7 @@ fn Town.yet_to_order(self) -> List<Text> { @running_game().yet_to_order(@names()
 fn Town.break_storm_if_all_ordered(edit self, now: MonotonicTime) {
   claim @people.size == (old @people).size
   claim every at, was in old @people { @people[at].name == was.name }
-  claim if old @game is some(was) and @game is some(game) { game.players == was.players }
+  claim if old @game is some(was) and @game is some(game) { game.keepers == was.keepers }
   claim (@coming_storm() is not none) == (old self).awaits_someone()
   claim if (old self).coming_storm() is not none and (old self).yet_to_order().is_empty() {
     @coming_storm() is none
@@ -84,7 +84,7 @@ fn Town.break_storm(edit self, now: MonotonicTime) {
   game = @running_game()
   for edit person in @people {
     person.outbox.add("\n=== Storm {game.storm} breaks ===\n")
-    person.outbox.add(screens.aftermath(report, game.seat(person.name), game.names(), game.totals))
+    person.outbox.add(screens.aftermath(report, game.seat(person.name), game.labels(), game.totals))
   }
 
   if game.is_over() { return @end_game(now) }
@@ -94,6 +94,6 @@ fn Town.break_storm(edit self, now: MonotonicTime) {
 fn Town.end_game(edit self, now: MonotonicTime) {
   game = @game.take() else panic("only a game can end")
   @deadline = none
-  @tell_everyone("\n=== The sky clears ===\n{screens.standings(game.names(), game.totals)}")
-  @tell_everyone("{screens.winners(game.names(), game.totals)}{@roll_call(now)}\n")
+  @tell_everyone("\n=== The sky clears ===\n{screens.standings(game.labels(), game.totals)}")
+  @tell_everyone("{screens.winners(game.labels(), game.totals)}{@roll_call(now)}\n")
 }

@@ -53,7 +53,7 @@ fn Model.move_on(edit self) -> Turn {
   :forecast
 }
 
-fn Model.name(self, seat: Seat) -> Text {
+fn Model.label(self, seat: Seat) -> Text {
   "{names[seat]}" + if @is_here[seat] { "" } else { "*" }
 }
 
@@ -131,7 +131,7 @@ fn check_player(edit town: Town, model: Model, turn: Turn, seat: Seat, now: Mono
   if turn == :report {
     for other, given in model.given {
       row = news.lines().first_where(line => line.starts_with(district_name(other))) else ""
-      expect row.words().get(1) == model.name(other)
+      expect row.words().get(1) == model.label(other)
       expect if model.has_bots_order(other) {
         orders.all.any(order => row.contains(order.wording(other, model.given.size)))
       } else {
@@ -151,7 +151,7 @@ fn check_player(edit town: Town, model: Model, turn: Turn, seat: Seat, now: Mono
   expect seen.contains("units on {district_name(seat)} Hill") == not model.has_broken
   if not is_over {
     neighbor = (seat + 1) % model.given.size
-    shown = model.name(neighbor)
+    shown = model.label(neighbor)
     expect seen.contains(if model.has_broken { " {shown} " } else { "({shown})" })
   }
 

@@ -10,16 +10,16 @@ fn Town.look(edit self, name: Name, now: MonotonicTime) {
 fn Town.situation(self, name: Name, now: MonotonicTime) -> Text {
   game = @game else return "{@roll_call(now)}\n"
   view = game.view(name) else {
-    standings = screens.standings(game.names(), game.totals)
+    standings = screens.standings(game.labels(), game.totals)
     return "{standings}The next forecast comes in {@time_left(now)}.\n"
   }
 
-  "\n=== Storm {game.storm} of {storms_per_game} ===\n{screens.briefing(view, game.names())}"
+  "\n=== Storm {game.storm} of {storms_per_game} ===\n{screens.briefing(view, game.labels())}"
     + "The storm breaks in {@time_left(now)}, or when everyone has given an order.\n"
 }
 
 fn Town.roll_call(self, now: MonotonicTime) -> Text {
-  present = "In town: {@roll.map(keeper => keeper.name()).join(", ")}."
+  present = "In town: {@roll.map(keeper => keeper.label()).join(", ")}."
   missing = min_districts - @roll.size
   if @game is not none { return present }
   if missing > 0 {
