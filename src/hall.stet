@@ -45,7 +45,7 @@ pub fn join(name: Name, town_name: Name, key: Text?) -> Member fails Refusal {
   shared_state.change(Shared, (hall, tx) => {
     now = Clock.monotonic()
     edit town = hall.towns.get_or_insert(town_name, Town(town_name, hall.time_to_order, now))
-    town.join(name, now, key)
+    town.join(name, key, now)
     tx.wake_all(news_of(town_name))
   })
 

@@ -18,7 +18,7 @@ RiggedRandom is Random {
 // The first of the names have joined, and nobody has read their news.
 fn gathered(size: Int, now: MonotonicTime) -> Town {
   var town = Town("main", 90s, now)
-  for name in names[..size] { town.join(name, now) }
+  for name in names[..size] { town.join(name, none, now) }
   town
 }
 

@@ -203,7 +203,7 @@ proof fn same_return_is_told(
 }
 
 fn try_to_join(edit town: Town, name: Name, key: Text?, now: MonotonicTime) -> Refusal? {
-  town.join(name, now, key) catch refusal { return refusal }
+  town.join(name, key, now) catch refusal { return refusal }
   none
 }
 

@@ -98,7 +98,7 @@ test "a player is told the same whatever rain a bot has and whichever order it g
 // All that Bob is told before the storm, if he drops and is back at once.
 fn heard_on_return(take town: Town, now: MonotonicTime) -> Text {
   town.leave("bob", now)
-  town.join("bob", now, town.key_of("bob"))
+  town.join("bob", town.key_of("bob"), now)
   town.act("bob", :look, now)
   town.act("bob", :order("weigh", "hill"), now)
   town.act("bob", :look, now)

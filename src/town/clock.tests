@@ -40,7 +40,7 @@ test "coming, going and talking don't change the pause after a game" {
     "cat has left. In town: ann, bob. A game needs 1 more. Wait, or type `add bot`.\n",
   )
 
-  town.join("dan", broke + 3.5s)
+  town.join("dan", none, broke + 3.5s)
   present = "In town: ann, bob, dan."
   joined = "dan has joined. {present} In 7 seconds, type `start` to play.\n"
   expect read_news(edit town) == [joined, joined, joined + town.key_line("dan")]

@@ -23,7 +23,7 @@ test "a district keeps its scores under a stand-in, who can win and is gone for 
   town.keep_time(now + 90s)
   expect town.take_outbox("ann").text.contains("The game goes to Birch (bob*).")
 
-  town.join("bob", now + 100s)
+  town.join("bob", none, now + 100s)
   town.act("bob", :start, now + 100s)
   expect town.running_game().labels() == ["ann", "cat", "dan", "bob"]
 }
@@ -32,7 +32,7 @@ test "a player who comes back for the last storm wins under their own name" {
   now = Clock.monotonic()
   var town = tied_at_last_storm(now)
   town.leave("bob", now)
-  town.join("bob", now, town.key_of("bob"))
+  town.join("bob", town.key_of("bob"), now)
   town.act("bob", :order("clear", "outfall"), now)
   town.keep_time(now + 90s)
   expect town.take_outbox("ann").text.contains("The game goes to Birch (bob).")

@@ -17,7 +17,7 @@ fn do_nuisance(edit town: Town, nuisance: Nuisance, now: MonotonicTime) {
   match nuisance {
     :arrive(who) => {
       is_back = town.game?.has_stand_in_for(names[who]) == true
-      town.join(names[who], now, if is_back { town.key_of(names[who]) } else { none }) catch _ {}
+      town.join(names[who], if is_back { town.key_of(names[who]) } else { none }, now) catch _ {}
     }
     :depart(who) => if town.names().has(names[who]) { town.leave(names[who], now) }
     :talk(who) => if town.names().has(names[who]) { town.act(names[who], :say("hey"), now) }
@@ -70,7 +70,7 @@ test "whatever anyone does, a person keeps their key, and nobody else is shown i
 ) {
   var now = Clock.monotonic()
   var town = Town("main", 1s, now), owners = Map<Text, Name>()
-  town.join("ann", now)
+  town.join("ann", none, now)
   anns_key = town.key_of("ann")
   for _ in 0..20 {
     for nuisance in routine {

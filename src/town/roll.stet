@@ -14,7 +14,7 @@ pub table Refusal | advice: Str {
   too_busy        | "Too many have just come and gone. Try again, or another town: join NAME TOWN"
 }
 
-pub fn Town.join(edit self, name: Name, now: MonotonicTime, key: Text? = none) fails Refusal {
+pub fn Town.join(edit self, name: Name, key: Text?, now: MonotonicTime) fails Refusal {
   // Nobody gets into a game without the key that goes with their name.
   claim if succeeds and old @game is not none { (old @keys).is_key_of(name, key) }
 

@@ -51,14 +51,14 @@ fn Lobby.roll_call(self) -> Text {
 test "the roll agrees with a plain model, and gives out the districts" (visits: List<Visit>) {
   var now = Clock.monotonic()
   var town = Town("main", 90s, now), lobby = Lobby {}
-  town.join("host", now)
+  town.join("host", none, now)
 
   // Generated visits alone would seldom use up the arrivals.
   churn = List.filled(each(0, 5, 8), [Visit.add_bot(:easy), :remove_bot]).flat_map(pair => pair)
   for visit in churn + visits {
     _ = read_news(edit town)
     match visit {
-      :join(who) => town.join(names[who], now) catch refusal {
+      :join(who) => town.join(names[who], none, now) catch refusal {
         expect (refusal == :town_full) == (town.people.size == 5)
       }
       :leave(who) => if town.names().has(names[who]) { town.leave(names[who], now) }

@@ -103,10 +103,10 @@ fn join(edit town: Town, edit model: Model, seat: Seat, now: MonotonicTime) {
       == if seat < model.keys.size { Refusal.still_connected } else { :game_under_way }
     expect_unchanged(town, before, now)
   } else if town.arrivals.remaining(arrival_limit, now) == 0 {
-    expect town.join(names[seat], now, key) fails :too_busy
+    expect town.join(names[seat], key, now) fails :too_busy
     expect_unchanged(town, before, now)
   } else {
-    town.join(names[seat], now, key)
+    town.join(names[seat], key, now)
     expect town.running_game().totals == before.running_game().totals
     expect town.roll == before.roll + [Keeper.person(names[seat])]
     expect town.deadline == before.deadline

@@ -3,19 +3,19 @@ import /src/command
 
 // Runs of one character make words and gaps that are as long as a row, which random text seldom
 // has.
-data Run { key: Key, length: RunLength }
+data Run { character: Character, length: RunLength }
 
 type RunLength = Int where 1 <= it <= 90
 
-table Key | typed: Str {
-  space   | " "
-  narrow  | "z"
-  accent  | "é"
-  wide    | "雨"
-  emoji   | "🌧"
-  gap     | "\u{3000}"
-  tab     | "\t"
-  back    | "\r"
+table Character | typed: Str {
+  space         | " "
+  narrow        | "z"
+  accent        | "é"
+  wide          | "雨"
+  emoji         | "🌧"
+  gap           | "\u{3000}"
+  tab           | "\t"
+  back          | "\r"
 }
 
 test "whatever a player types, others see it only on rows that begin with that player's name" (
@@ -25,11 +25,11 @@ test "whatever a player types, others see it only on rows that begin with that p
   now = Clock.monotonic()
   speaker = each<Name>("a", "longestname1")
   var town = Town("main", 90s, now)
-  for name in [speaker, "bob", "cat"] { town.join(name, now) }
+  for name in [speaker, "bob", "cat"] { town.join(name, none, now) }
   if each(false, true) { town.act("cat", :start, now) }
   _ = town.take_outbox("bob")
 
-  typed = runs.map(run => run.key.typed.repeat(run.length)).join("")
+  typed = runs.map(run => run.character.typed.repeat(run.length)).join("")
   line = each("say ", "clear ", "look ", "start ") + typed + each("!", "!{ending}")
   :act(action) = command.parse(line) catch _ { return } else return
   town.act(speaker, action, now)
@@ -48,7 +48,7 @@ test "bots neither use nor renew an allowance for talk" {
   // Cat takes over the two lines that Bob had left, even if she displaces a bot.
   for _ in 0..each(1, 4) { town.act("ann", :add_bot(:sharp), now) }
   if each(false, true) { town.act("ann", :remove_bot, now) }
-  town.join("cat", now)
+  town.join("cat", none, now)
   for _ in 0..5 { town.act("cat", :say("hey"), now) }
   expect town.take_outbox("ann").text.count("<cat> hey") == 2
 }
@@ -58,7 +58,7 @@ test "coming back doesn't renew an allowance for talk" {
   var town = started(3, now)
   for _ in 0..3 { town.act("bob", :say("hey"), now) }
   town.leave("bob", now)
-  town.join("bob", now, town.key_of("bob"))
+  town.join("bob", town.key_of("bob"), now)
   for _ in 0..5 { town.act("bob", :say("hey"), now) }
   expect town.take_outbox("ann").text.count("<bob> hey") == 5
 }
