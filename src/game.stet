@@ -54,7 +54,7 @@ pub fn Game.new(take keepers: List<Keeper>) -> Game {
   require min_districts <= keepers.size <= max_districts
   claim every total in result.totals { total.points == 0 and total.flooded == 0 }
 
-  Game { totals: List.filled(keepers.size, Score {}), keepers: keepers }
+  Game { totals: List.filled(keepers.size, Score {}), keepers }
 }
 
 pub fn Game.seat(self, name: Str) -> Seat {

@@ -6,92 +6,103 @@ import ./orders { Order }
 import ./water { Outcome }
 import ./weather { Forecast }
 
-// `is_from_bot` marks the orders that a bot gave.
-pub type Plans { forecast: Forecast, orders: List<Order?>, is_from_bot: List<Bool> }
-  claim @orders.size == @forecast.town.size and @is_from_bot.size == @orders.size
-  claim every seat, is_marked in @is_from_bot { not is_marked or @orders[seat] is not none }
+// A district's order, if it has one, and who gave it.
+type Choice = undecided | by_person(Order) | by_bot(Order)
+
+fn Choice.order(self) -> Order? {
+  claim (result is none) == (self is :undecided)
+
+  match self {
+    :undecided => none
+    :by_person(order) | :by_bot(order) => order
+  }
+}
+
+pub type Plans { forecast: Forecast, choices: List<Choice> }
+  claim @choices.size == @forecast.town.size
 
 pub fn Plans.new(take forecast: Forecast) -> Plans {
-  size = forecast.town.size
-  Plans { forecast, orders: List.filled(size, none), is_from_bot: List.filled(size, false) }
+  Plans { choices: List.filled(forecast.town.size, Choice.undecided), forecast }
 }
 
 // This replaces any order that the district gave before.
 pub fn Plans.give(edit self, seat: Seat, order: Order, is_from_bot: Bool = false) {
-  claim @orders[seat] == order
-  claim every other in 0..@orders.size { other == seat or @orders[other] == (old @orders)[other] }
-  claim @forecast == old @forecast
+  claim @choices[seat].order() == order and @differs_only_at(old self, seat)
 
-  @orders[seat] = order
-  @is_from_bot[seat] = is_from_bot
+  @choices[seat] = if is_from_bot { :by_bot(order) } else { :by_person(order) }
 }
 
 pub fn Plans.withdraw_bots_order(edit self, seat: Seat) {
   claim @withdraws(old self, seat)
 
-  if @is_from_bot[seat] { @orders[seat] = none }
-  @is_from_bot[seat] = false
-}
-
-// If the district had a bot's order, it now has none. Nothing else has changed.
-pub spec fn Plans.withdraws(self, before: Plans, seat: Int) -> Bool {
-  @forecast == before.forecast and every at, was in before.orders {
-    if at == seat and before.is_from_bot[at] {
-      @orders[at] is none
-    } else {
-      @orders[at] == was and @is_from_bot[at] == before.is_from_bot[at]
-    }
-  }
+  if @choices[seat] is :by_bot(_) { @choices[seat] = :undecided }
 }
 
 // Everyone may know that a district has given an order, but not which.
-pub fn Plans.has_ordered(self, seat: Seat) -> Bool { @orders[seat] is not none }
+pub fn Plans.has_ordered(self, seat: Seat) -> Bool { @choices[seat] is not :undecided }
 
 // What one player may know. `town` is the drains before anyone's order.
 pub data View { seat: Seat, town: List<Drains>, rain: Rain, order: Order? }
 
 pub fn Plans.view(self, seat: Seat) -> View {
-  View { seat, town: @forecast.town, rain: @forecast.rain[seat], order: @orders[seat] }
+  View { seat, town: @forecast.town, rain: @forecast.rain[seat], order: @choices[seat].order() }
 }
 
 // A player's view is the same whatever the others' rain and orders are.
 pub proof fn view_keeps_secrets(a: Plans, b: Plans, seat: Seat) {
-  require a.forecast.town == b.forecast.town and seat < a.orders.size
-  require a.forecast.rain[seat] == b.forecast.rain[seat] and a.orders[seat] == b.orders[seat]
+  require a.forecast.town == b.forecast.town and seat < a.choices.size
+  require a.forecast.rain[seat] == b.forecast.rain[seat]
+  require a.choices[seat].order() == b.choices[seat].order()
 
   claim a.view(seat) == b.view(seat)
 }
 
 pub spec fn Plans.has_order_from(self, seat: Int) -> Bool {
-  0 <= seat < @orders.size and @orders[seat] is not none
+  0 <= seat < @choices.size and @choices[seat] is not :undecided
 }
 
 pub spec fn Plans.has_bots_order(self, seat: Int) -> Bool {
-  0 <= seat < @orders.size and @is_from_bot[seat]
+  0 <= seat < @choices.size and @choices[seat] is :by_bot(_)
+}
+
+// Nothing but this district's order has changed.
+spec fn Plans.differs_only_at(self, before: Plans, seat: Int) -> Bool {
+  @forecast == before.forecast
+    and 0 <= seat < @choices.size
+    and every other, was in before.choices { other == seat or @choices[other] == was }
 }
 
 // The district has the order that it had, or else a bot's. Nothing else has changed.
 pub spec fn Plans.fills_in(self, before: Plans, seat: Int) -> Bool {
-  @forecast == before.forecast and @has_order_from(seat) and every at, was in before.orders {
-    if at == seat and was is none {
-      @is_from_bot[at]
+  @differs_only_at(before, seat)
+    and if before.has_order_from(seat) {
+      @choices[seat] == before.choices[seat]
     } else {
-      @orders[at] == was and @is_from_bot[at] == before.is_from_bot[at]
+      @has_bots_order(seat)
     }
-  }
+}
+
+// If the district had a bot's order, it now has none. Nothing else has changed.
+pub spec fn Plans.withdraws(self, before: Plans, seat: Int) -> Bool {
+  @differs_only_at(before, seat)
+    and if before.has_bots_order(seat) {
+      not @has_order_from(seat)
+    } else {
+      @choices[seat] == before.choices[seat]
+    }
 }
 
 // The two differ at most in the secrets of the districts that aren't this player's, and in any
 // order that their stand-in gave.
 pub spec fn Plans.look_alike(self, other: Plans, keepers: [Keeper], viewer: Str) -> Bool {
   @forecast.town == other.forecast.town
-    and keepers.size == @orders.size
+    and keepers.size == @choices.size
     and every seat in 0..keepers.size {
-      (@orders[seat] is none) == (other.orders[seat] is none)
-        and @is_from_bot[seat] == other.is_from_bot[seat]
+      @has_order_from(seat) == other.has_order_from(seat)
+        and @has_bots_order(seat) == other.has_bots_order(seat)
         and if keepers[seat].is_person(viewer) or keepers[seat].stands_in_for(viewer) {
           @forecast.rain[seat] == other.forecast.rain[seat]
-            and (@is_from_bot[seat] or @orders[seat] == other.orders[seat])
+            and (@has_bots_order(seat) or @choices[seat] == other.choices[seat])
         }
     }
 }
@@ -130,8 +141,9 @@ pub fn Report.floods(self) -> List<Int> {
 // The report is of this forecast's rain, on its drains as these orders left them.
 pub spec fn Plans.is_played_out_in(self, report: Report) -> Bool {
   report.rain == @forecast.rain
-    and report.orders == @orders
-    and orders.are_carried_out(@forecast.town, @orders, report.town)
+    and report.orders.size == @choices.size
+    and (every seat, choice in @choices { report.orders[seat] == choice.order() })
+    and orders.are_carried_out(@forecast.town, report.orders, report.town)
 }
 
 pub fn Plans.break_storm(self) -> Report {
@@ -139,13 +151,14 @@ pub fn Plans.break_storm(self) -> Report {
   claim water.accounts_for(result.outcomes, @forecast.rain)
 
   // Nothing gets through a gate that a player closed.
-  claim every quay in 0..@orders.size {
-    if @orders[quay] is some(:close_gate(branch)) {
-      result.outcomes[drains.above(quay, branch, @orders.size)].mains[branch] == 0
+  claim every quay in 0..@choices.size {
+    if @choices[quay].order() is some(:close_gate(branch)) {
+      result.outcomes[drains.above(quay, branch, @choices.size)].mains[branch] == 0
     }
   }
 
-  town = orders.carry_out(@forecast.town, @orders)
+  given = @choices.map(choice => choice.order())
+  town = orders.carry_out(@forecast.town, given)
   outcomes = water.run_storm(town, @forecast.rain)
-  Report { town, rain: @forecast.rain, orders: @orders, outcomes }
+  Report { town, rain: @forecast.rain, orders: given, outcomes }
 }

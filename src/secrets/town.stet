@@ -273,7 +273,11 @@ pub fn order_keeps_secrets(
   b.act(actor, :order(in_b.0, in_b.1), now)
   prove (a.coming_storm() is none) == (b.coming_storm() is none)
   prove if a.coming_storm() is not none { a.running_game().looks_alike(b.running_game(), viewer) }
-  prove if a.coming_storm() is not none { people_look_alike(a.people, b.people, viewer) }
+  prove if a.coming_storm() is not none { people_look_alike(a.people, b.people, viewer) } by {
+    cases game_a.is_order(actor, in_a.0, in_a.1)
+    cases actor == viewer
+  }
+
   proof_only(are_secrets_kept(a, b, viewer))
 }
 
