@@ -1,4 +1,6 @@
 // One game: a run of storms among the same players, and the scores so far.
+part specs/game
+
 import ./bots
 import ./drains { Seat, max_districts, min_districts }
 import ./keepers { Keeper }
@@ -33,17 +35,6 @@ pub type Game {
   claim if @plans is some(plans) {
     every seat, keeper in @keepers { keeper is not :person(_) or not plans.has_bots_order(seat) }
   }
-
-// Each district has the keeper that it had, or has passed between a person and their own stand-in.
-pub spec fn Game.keeps_districts(self, before: Game) -> Bool {
-  @keepers.size == before.keepers.size and every seat, was in before.keepers {
-    @keepers[seat] == was
-      or (was is :person(name) and @keepers[seat] == :stand_in(name))
-      or (was is :stand_in(name) and @keepers[seat] == :person(name))
-  }
-}
-
-pub spec fn Game.stand_ins(self) -> Int { @keepers.count(keeper => keeper is :stand_in(_)) }
 
 pub table Refusal | advice: Str {
   between_storms  | "Too late: that storm has broken. Wait for the next forecast."
@@ -100,22 +91,6 @@ pub fn Game.hand_to_stand_in(edit self, name: Str) {
   if edit @plans is some(plans) { consult_bot(@keepers, seat, edit plans) }
 }
 
-// The player's district has gone to their stand-in, with an order for any coming storm. If the
-// player had given one, it stands.
-pub spec fn Game.hands_over(self, before: Game, name: Str) -> Bool {
-  before.keepers.find_where(it => it.is_person(name)) is some(seat)
-    and @storm == before.storm
-    and @totals == before.totals
-    and @keepers.size == before.keepers.size
-    and @keepers[seat] == :stand_in(name)
-    and (every other, was in before.keepers { other == seat or @keepers[other] == was })
-    and if before.plans is some(planned) {
-      @plans is some(plans) and plans.fills_in(planned, seat)
-    } else {
-      @plans is none
-    }
-}
-
 pub fn Game.has_stand_in_for(self, name: Str) -> Bool { @keepers.any(it => it.stands_in_for(name)) }
 
 // This person takes their district back from their stand-in, which takes back any order of its own.
@@ -126,34 +101,6 @@ pub fn Game.hand_back(edit self, name: Str) {
   seat = @keepers.find_where(it => it.stands_in_for(name)) else panic("they have a stand-in")
   @keepers[seat] = :person(name)
   if edit @plans is some(plans) { plans.withdraw_bots_order(seat) }
-}
-
-// The player has the district that their stand-in had, without any order that the stand-in gave.
-// No score, other order or other district has changed.
-pub spec fn Game.hands_back(self, before: Game, name: Str) -> Bool {
-  before.keepers.find_where(it => it.stands_in_for(name)) is some(seat)
-    and @storm == before.storm
-    and @totals == before.totals
-    and @keepers.size == before.keepers.size
-    and @keepers[seat] == :person(name)
-    and (every other, was in before.keepers { other == seat or @keepers[other] == was })
-    and if before.plans is some(planned) {
-      @plans is some(plans) and plans.withdraws(planned, seat)
-    } else {
-      @plans is none
-    }
-}
-
-// A person who drops and is back before the storm breaks finds the game just as they left it, with
-// the same forecast, and their own order or none. Nothing calls this.
-pub fn dropping_costs_nothing(edit game: Game, name: Str) -> Bool {
-  require not game.has_stand_in_for(name)
-  claim result
-
-  before = copy game
-  game.hand_to_stand_in(name)
-  game.hand_back(name)
-  game == before
 }
 
 // If a bot has this district, and the coming storm has no order from it yet, the bot gives one.
@@ -181,12 +128,6 @@ pub fn Game.yet_to_order(self, names: [Text]) -> List<Text> {
   claim result == names.filter(name => not @has_order_from(name))
 
   names.filter(name => not @has_ordered(name))
-}
-
-pub spec fn Game.has_order_from(self, name: Str) -> Bool {
-  @plans is some(plans)
-    and @keepers.find_where(it => it.is_person(name)) is some(seat)
-    and plans.has_order_from(seat)
 }
 
 // Both are waiting for a storm, and they differ at most in other players' secrets.

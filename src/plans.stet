@@ -1,5 +1,7 @@
 // The secrets of a storm that hasn't broken yet: each district's rain and order. They leave this
 // module in two ways only, as one player's `View` or in the `Report` once the storm breaks.
+part specs/plans
+
 import ./drains { Drains, Rain, Seat, max_districts, min_districts }
 import ./keepers { Keeper }
 import ./orders { Order }
@@ -57,41 +59,6 @@ pub proof fn view_keeps_secrets(a: Plans, b: Plans, seat: Seat) {
   claim a.view(seat) == b.view(seat)
 }
 
-pub spec fn Plans.has_order_from(self, seat: Int) -> Bool {
-  0 <= seat < @choices.size and @choices[seat] is not :undecided
-}
-
-pub spec fn Plans.has_bots_order(self, seat: Int) -> Bool {
-  0 <= seat < @choices.size and @choices[seat] is :by_bot(_)
-}
-
-// Nothing but this district's order has changed.
-spec fn Plans.differs_only_at(self, before: Plans, seat: Int) -> Bool {
-  @forecast == before.forecast
-    and 0 <= seat < @choices.size
-    and every other, was in before.choices { other == seat or @choices[other] == was }
-}
-
-// The district has the order that it had, or else a bot's. Nothing else has changed.
-pub spec fn Plans.fills_in(self, before: Plans, seat: Int) -> Bool {
-  @differs_only_at(before, seat)
-    and if before.has_order_from(seat) {
-      @choices[seat] == before.choices[seat]
-    } else {
-      @has_bots_order(seat)
-    }
-}
-
-// If the district had a bot's order, it now has none. Nothing else has changed.
-pub spec fn Plans.withdraws(self, before: Plans, seat: Int) -> Bool {
-  @differs_only_at(before, seat)
-    and if before.has_bots_order(seat) {
-      not @has_order_from(seat)
-    } else {
-      @choices[seat] == before.choices[seat]
-    }
-}
-
 // The two differ at most in the secrets of the districts that aren't this player's, and in any
 // order that their stand-in gave.
 pub spec fn Plans.look_alike(self, other: Plans, keepers: [Keeper], viewer: Str) -> Bool {
@@ -136,14 +103,6 @@ pub fn Report.floods(self) -> List<Int> {
   }
 
   @outcomes.map(outcome => outcome.flooded())
-}
-
-// The report is of this forecast's rain, on its drains as these orders left them.
-pub spec fn Plans.is_played_out_in(self, report: Report) -> Bool {
-  report.rain == @forecast.rain
-    and report.orders.size == @choices.size
-    and (every seat, choice in @choices { report.orders[seat] == choice.order() })
-    and orders.are_carried_out(@forecast.town, report.orders, report.town)
 }
 
 pub fn Plans.break_storm(self) -> Report {
