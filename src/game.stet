@@ -1,5 +1,5 @@
 // One game: a run of storms among the same players, and the scores so far.
-part specs/game
+part specs/game, secrets/game
 
 import ./bots
 import ./drains { Seat, max_districts, min_districts }
@@ -78,6 +78,44 @@ pub fn Game.forecast_storm(edit self) {
   @plans = plans
 }
 
+pub fn Game.view(self, name: Str) -> View? { @plans?.view(@seat(name)) }
+
+// Returns the order's full wording.
+pub fn Game.give_order(edit self, name: Str, verb: Str, target: Str) -> Text fails Refusal {
+  seat = @seat(name)
+  edit plans = @plans else fail Refusal.between_storms
+  order = orders.find(verb, target, seat, @keepers.size) else fail Refusal.no_such_order
+  plans.give(seat, order)
+  order.wording(seat, @keepers.size)
+}
+
+pub fn Game.has_ordered(self, name: Str) -> Bool { @plans?.has_ordered(@seat(name)) == true }
+
+pub fn Game.yet_to_order(self, names: [Text]) -> List<Text> {
+  claim result == names.filter(name => not @has_order_from(name))
+
+  names.filter(name => not @has_ordered(name))
+}
+
+pub fn Game.break_storm(edit self) -> Report {
+  claim old @plans is some(planned) and planned.is_played_out_in(result)
+
+  // A district gains a point if no other had less on its streets, and otherwise gains nothing.
+  claim every seat in 0..@totals.size {
+    floods = result.floods()
+    is_beaten = any other in 0..floods.size { floods[other] < floods[seat] }
+    @totals[seat].points == (old @totals)[seat].points + if is_beaten { 0 } else { 1 }
+      and @totals[seat].flooded == (old @totals)[seat].flooded + floods[seat]
+  }
+
+  plans = @plans.take() else panic("a storm breaks only after its forecast")
+  report = plans.break_storm()
+  @totals = scores.after_storm(@totals, report.floods())
+  report
+}
+
+pub fn Game.has_stand_in_for(self, name: Str) -> Bool { @keepers.any(it => it.stands_in_for(name)) }
+
 // A bot takes this person's district until the game ends or they come back.
 pub fn Game.hand_to_stand_in(edit self, name: Str) {
   claim @hands_over(old self, name)
@@ -90,8 +128,6 @@ pub fn Game.hand_to_stand_in(edit self, name: Str) {
   @keepers[seat] = :stand_in(name)
   if edit @plans is some(plans) { consult_bot(@keepers, seat, edit plans) }
 }
-
-pub fn Game.has_stand_in_for(self, name: Str) -> Bool { @keepers.any(it => it.stands_in_for(name)) }
 
 // This person takes their district back from their stand-in, which takes back any order of its own.
 pub fn Game.hand_back(edit self, name: Str) {
@@ -118,77 +154,4 @@ fn consult_bot(keepers: [Keeper], seat: Seat, edit plans: Plans) {
   skill = keepers[seat].skill() else return
   if plans.has_ordered(seat) { return }
   plans.give(seat, bots.choose(skill, plans.view(seat)), is_from_bot: true)
-}
-
-pub fn Game.view(self, name: Str) -> View? { @plans?.view(@seat(name)) }
-
-pub fn Game.has_ordered(self, name: Str) -> Bool { @plans?.has_ordered(@seat(name)) == true }
-
-pub fn Game.yet_to_order(self, names: [Text]) -> List<Text> {
-  claim result == names.filter(name => not @has_order_from(name))
-
-  names.filter(name => not @has_ordered(name))
-}
-
-// Both are waiting for a storm, and they differ at most in other players' secrets.
-pub spec fn Game.looks_alike(self, other: Game, viewer: Str) -> Bool {
-  @keepers == other.keepers
-    and @totals == other.totals
-    and @storm == other.storm
-    and @plans is some(plans)
-    and other.plans is some(other_plans)
-    and plans.look_alike(other_plans, @keepers, viewer)
-}
-
-// Whichever orders the stand-ins give, the viewer can't tell the games apart.
-pub proof fn stand_ins_look_alike(
-  before: (Game, Game),
-  after: (Game, Game),
-  viewer: Str,
-  leaver: Str,
-) {
-  require before.0.looks_alike(before.1, viewer)
-  require after.0.hands_over(before.0, leaver) and after.1.hands_over(before.1, leaver)
-
-  claim after.0.looks_alike(after.1, viewer)
-}
-
-// Nor can they once someone has come back, even if that's the viewer.
-pub proof fn returns_look_alike(before: (Game, Game), after: (Game, Game), viewer: Str, name: Str) {
-  require before.0.looks_alike(before.1, viewer)
-  require after.0.hands_back(before.0, name) and after.1.hands_back(before.1, name)
-
-  claim after.0.looks_alike(after.1, viewer)
-}
-
-// Whether these words name one of this player's orders.
-pub spec fn Game.is_order(self, name: Str, verb: Str, target: Str) -> Bool {
-  @keepers.find_where(it => it.is_person(name)) is some(seat)
-    and orders.find(verb, target, seat, @keepers.size) is not none
-}
-
-// Returns the order's full wording.
-pub fn Game.give_order(edit self, name: Str, verb: Str, target: Str) -> Text fails Refusal {
-  seat = @seat(name)
-  edit plans = @plans else fail Refusal.between_storms
-  order = orders.find(verb, target, seat, @keepers.size) else fail Refusal.no_such_order
-  plans.give(seat, order)
-  order.wording(seat, @keepers.size)
-}
-
-pub fn Game.break_storm(edit self) -> Report {
-  claim old @plans is some(planned) and planned.is_played_out_in(result)
-
-  // A district gains a point if no other had less on its streets, and otherwise gains nothing.
-  claim every seat in 0..@totals.size {
-    floods = result.floods()
-    is_beaten = any other in 0..floods.size { floods[other] < floods[seat] }
-    @totals[seat].points == (old @totals)[seat].points + if is_beaten { 0 } else { 1 }
-      and @totals[seat].flooded == (old @totals)[seat].flooded + floods[seat]
-  }
-
-  plans = @plans.take() else panic("a storm breaks only after its forecast")
-  report = plans.break_storm()
-  @totals = scores.after_storm(@totals, report.floods())
-  report
 }

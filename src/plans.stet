@@ -1,6 +1,6 @@
 // The secrets of a storm that hasn't broken yet: each district's rain and order. They leave this
 // module in two ways only, as one player's `View` or in the `Report` once the storm breaks.
-part specs/plans
+part specs/plans, secrets/plans
 
 import ./drains { Drains, Rain, Seat, max_districts, min_districts }
 import ./keepers { Keeper }
@@ -48,30 +48,6 @@ pub data View { seat: Seat, town: List<Drains>, rain: Rain, order: Order? }
 
 pub fn Plans.view(self, seat: Seat) -> View {
   View { seat, town: @forecast.town, rain: @forecast.rain[seat], order: @choices[seat].order() }
-}
-
-// A player's view is the same whatever the others' rain and orders are.
-pub proof fn view_keeps_secrets(a: Plans, b: Plans, seat: Seat) {
-  require a.forecast.town == b.forecast.town and seat < a.choices.size
-  require a.forecast.rain[seat] == b.forecast.rain[seat]
-  require a.choices[seat].order() == b.choices[seat].order()
-
-  claim a.view(seat) == b.view(seat)
-}
-
-// The two differ at most in the secrets of the districts that aren't this player's, and in any
-// order that their stand-in gave.
-pub spec fn Plans.look_alike(self, other: Plans, keepers: [Keeper], viewer: Str) -> Bool {
-  @forecast.town == other.forecast.town
-    and keepers.size == @choices.size
-    and every seat in 0..keepers.size {
-      @has_order_from(seat) == other.has_order_from(seat)
-        and @has_bots_order(seat) == other.has_bots_order(seat)
-        and if keepers[seat].is_person(viewer) or keepers[seat].stands_in_for(viewer) {
-          @forecast.rain[seat] == other.forecast.rain[seat]
-            and (@has_bots_order(seat) or @choices[seat] == other.choices[seat])
-        }
-    }
 }
 
 // All that happened in a storm. `town` is the drains after the orders. Players are shown these
