@@ -7,14 +7,13 @@ nothing, and nothing closes. Each trial has a town of its own, and they all run 
 import asyncio
 import ctypes
 import os
-import re
 import socket
 import struct
-import subprocess
 import sys
 import time
 
-PORT = int(os.environ["PORT"])
+from harness import Player, running_server
+
 NOTICED_WITHIN = 45
 HARMLESS_OUTAGE = 10
 
@@ -25,42 +24,23 @@ LEFT_GAME = "bob has left, and a bot takes over Birch. In town: ann, cat.\n"
 LEFT_TOWN = "bob has left. In town: ann, cat. A game needs 1 more. Wait, or type `add bot`.\n"
 
 
-class Player:
-    async def join(self, words, greeting="has joined"):
-        self.reader, self.writer = await asyncio.open_connection("127.0.0.1", PORT)
-        self.socket = self.writer.get_extra_info("socket")
-        self.heard = ""
-        self.send(f"join {words}")
-        await self.read_until(greeting)
-        return self
+def cut_link(player):
+    program = struct.pack("HP", 1, ctypes.addressof(DISCARD_ALL))
+    player.writer.get_extra_info("socket").setsockopt(socket.SOL_SOCKET, SO_ATTACH_FILTER, program)
 
-    def send(self, line):
-        self.writer.write(f"{line}\n".encode())
 
-    async def read_until(self, marker, seconds=10):
-        ends = time.monotonic() + seconds
-        while marker not in self.heard:
-            try:
-                line = await asyncio.wait_for(self.reader.readline(), ends - time.monotonic())
-            except asyncio.TimeoutError:
-                raise AssertionError(f"{seconds:.0f} seconds passed without {marker!r}") from None
-            assert line, f"the connection closed before {marker!r}"
-            self.heard += line.decode()
-
-    def cut_link(self):
-        program = struct.pack("HP", 1, ctypes.addressof(DISCARD_ALL))
-        self.socket.setsockopt(socket.SOL_SOCKET, SO_ATTACH_FILTER, program)
-
-    def mend_link(self):
-        self.socket.setsockopt(socket.SOL_SOCKET, SO_DETACH_FILTER, 0)
+def mend_link(player):
+    player.writer.get_extra_info("socket").setsockopt(socket.SOL_SOCKET, SO_DETACH_FILTER, 0)
 
 
 async def gather(town, in_game):
-    players = [await Player().join(f"{name} {town}") for name in ["ann", "bob", "cat"]]
+    players = [await Player(name, patience=10).join(town) for name in ["ann", "bob", "cat"]]
+    for player in players[:2]:
+        await player.read_until("cat has joined")
     if in_game:
         players[0].send("start")
-    for player in players:
-        await player.read_until("The storm breaks in" if in_game else "cat has joined")
+        for player in players:
+            await player.read_until("The storm breaks in")
     await asyncio.sleep(0.5)  # Bob's system may hold back its last acknowledgement.
     return players
 
@@ -76,7 +56,7 @@ async def talk(player, times):
 async def link_dies(town, in_game, talk_at):
     """Returns how long it took for the others to hear of it."""
     ann, bob, cat = await gather(town, in_game)
-    bob.cut_link()
+    cut_link(bob)
     died = time.monotonic()
     talking = asyncio.create_task(talk(cat, talk_at))
     for player in [ann, cat]:
@@ -87,8 +67,9 @@ async def link_dies(town, in_game, talk_at):
     # Resends come at doubling intervals, so on a slower link than this one, news that's sent as an
     # outage begins may not be sent again for twice its length.
     assert 0 not in talk_at or seconds > 2 * HARMLESS_OUTAGE, f"dropped after {seconds:.1f} seconds"
-    [words] = re.findall(r"type: join (.*)", bob.heard)
-    await Player().join(words, "bob is back" if in_game else "bob has joined")
+    await bob.connect()
+    bob.send(bob.way_back)
+    await bob.read_until("bob is back" if in_game else "bob has joined")
     return seconds
 
 
@@ -97,9 +78,9 @@ async def link_recovers(town, in_game, talk_at, quiet_before=0):
     ends = time.monotonic() + NOTICED_WITHIN
     await asyncio.sleep(quiet_before)
     talking = asyncio.create_task(talk(cat, talk_at))
-    bob.cut_link()
+    cut_link(bob)
     await asyncio.sleep(HARMLESS_OUTAGE)
-    bob.mend_link()
+    mend_link(bob)
     await talking
     await asyncio.sleep(ends - time.monotonic())
 
@@ -141,11 +122,5 @@ if sys.platform != "linux":
         reason.write("cutting a link takes Linux's socket filters")
     sys.exit()
 
-server = subprocess.Popen([os.environ["PROGRAM"], "--listen", f"127.0.0.1:{PORT}"], stdout=subprocess.PIPE)
-try:
-    assert server.stdout.readline().startswith(b"listening on")
+with running_server():
     asyncio.run(run_trials())
-    server.terminate()
-    assert server.wait(10) == 0
-finally:
-    server.kill()

@@ -6,37 +6,13 @@ The players know only what they read. They work each storm out for themselves, b
 one of them drops their connection and comes back.
 """
 import asyncio
-import os
 import random
 import re
-import subprocess
 
-PORT = int(os.environ["PORT"])
+from harness import Player, running_server
+
 TOWNS = 90
 DISTRICTS = ["alder", "birch", "cedar", "daisy", "elder"]
-
-
-class Player:
-    async def join(self, name, town):
-        self.name = name
-        await self.connect()
-        self.send(f"join {name} {town}")
-        self.key = (await self.read_until("To come back if you drop")).split()[-1]
-        return self
-
-    async def connect(self):
-        self.reader, self.writer = await asyncio.open_connection("127.0.0.1", PORT)
-
-    def send(self, line):
-        self.writer.write(f"{line}\r\n".encode())
-
-    async def read_until(self, marker):
-        text = ""
-        while marker not in text:
-            line = await asyncio.wait_for(self.reader.readline(), 60)
-            assert line, f"the connection closed after: {text}"
-            text += line.decode()
-        return text
 
 
 class Storm:
@@ -195,7 +171,7 @@ async def drop_and_come_back(player, town, witness):
 
 
 async def play(town, size):
-    players = [await Player().join(f"p{seat}", town) for seat in range(size)]
+    players = [await Player(f"p{seat}", line_end="\r\n").join(town) for seat in range(size)]
     districts = DISTRICTS[:size]
     points, totals = [0] * size, [0] * size
     await say_longest_lines(players)
@@ -239,16 +215,5 @@ async def play_everywhere():
     await asyncio.gather(*(play(f"town{town}", 3 + town % 3) for town in range(TOWNS)))
 
 
-command = [os.environ["PROGRAM"], "--listen", f"127.0.0.1:{PORT}"]
-for seconds in ["0", "601"]:
-    assert subprocess.run(command + ["--seconds", seconds], capture_output=True, timeout=10).returncode == 2
-
-server = subprocess.Popen(command, stdout=subprocess.PIPE)
-try:
-    assert server.stdout.readline().startswith(b"listening on")
-    assert subprocess.run(command, capture_output=True, timeout=10).returncode == 1  # The port is in use.
+with running_server():
     asyncio.run(play_everywhere())
-    server.terminate()
-    assert server.wait(10) == 0
-finally:
-    server.kill()
