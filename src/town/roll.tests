@@ -3,7 +3,7 @@ import /src/drains { Seat }
 
 type Visit = join(Seat) | leave(Seat) | add_bot(Skill) | remove_bot | wait
 
-// A town between games, as NOTES.md describes it. The bots are the names that have a hyphen.
+// A town between games, as README.md and NOTES.md describe it. A name with a hyphen is a bot.
 data Lobby { roll: List<Text> = ["host"], arrivals: Int = 9 }
 
 // What the host, who adds and removes the bots, should be told.

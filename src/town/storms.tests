@@ -19,7 +19,7 @@ table Pause  | seconds: Int {
   nearly_all | 89
 }
 
-// A game as NOTES.md describes it. `given` is each district's order, if a person typed it.
+// A game as README.md and NOTES.md describe it. `given` has the orders that people typed.
 data Model {
   keys: List<Text>,
   is_here: List<Bool>,
